@@ -1,0 +1,48 @@
+// Which way a pupil looks, in hundredths of the way from its eye's middle to the rim.
+import ./place { Place, play }
+
+pub type Percent = Int where -100 <= it <= 100
+pub data Gaze { x: Percent, y: Percent }
+
+pub const ahead = Gaze { x: 0, y: 0 }
+pub const up = Gaze { x: 0, y: -100 }
+pub const down = Gaze { x: 0, y: 100 }
+pub const left = Gaze { x: -100, y: 0 }
+pub const right = Gaze { x: 100, y: 0 }
+pub const up_left = Gaze { x: -71, y: -71 }
+pub const up_right = Gaze { x: 71, y: -71 }
+pub const down_left = Gaze { x: -71, y: 71 }
+pub const down_right = Gaze { x: 71, y: 71 }
+
+pub fn Gaze.of(place: Place) -> Gaze {
+  claim is_fair(result.x, place.x) and is_fair(result.y, place.y)
+
+  Gaze { x: percent_of_play(place.x), y: percent_of_play(place.y) }
+}
+
+// Rounding to hundredths never makes a glance out to be much more or less than it is.
+spec fn is_fair(percent: Int, offset: F64) -> Bool {
+  (percent < 65 or offset > 0.3)
+    and (percent > -65 or offset < -0.3)
+    and (percent < 36 or offset > 0.15)
+    and (percent > -36 or offset < -0.15)
+    and (percent > 35 or offset < 0.18)
+    and (percent < -35 or offset > -0.18)
+}
+
+fn percent_of_play(offset: F64) -> Percent {
+  require offset.abs() <= 1.0
+  claim is_fair(result, offset)
+
+  (offset / play * 100.0).round().to_int_clamped(-100, 100)
+}
+
+pub fn Gaze.mirrored(self) -> Gaze { Gaze { x: -@x, y: @y } }
+
+// The distance between two gazes, rounded down.
+pub fn Gaze.distance_to(self, other: Gaze) -> Int {
+  claim result >= (@x - other.x).abs() and result >= (@y - other.y).abs()
+
+  (across, downward) = (@x - other.x, @y - other.y)
+  (across * across + downward * downward).isqrt()
+}
