@@ -22,7 +22,7 @@ pub table Expression | title: Str     | left_gaze: Gaze | right_gaze: Gaze {
 }
 
 // A perfect pose has a strength of 100, and one that's under this isn't an expression at all.
-pub const faintest = 65
+pub const faintest = 75
 
 pub type Strength = Int where faintest <= it <= 100
 pub data Reading { expression: Expression, strength: Strength }
@@ -102,21 +102,21 @@ fn side_of(eye: Eye, eyes: [Eye]) -> Side {
 // of each pupil under each name, in the numbers that are drawn, where the rim is at 0.48.
 spec fn looks_the_part(expression: Expression, side: Side, place: Place) -> Bool {
   (x, y) = (place.x, place.y)
-  is_inward = (side != :left or x > 0.15) and (side != :right or x < -0.15)
-  is_outward = (side != :left or x < -0.15) and (side != :right or x > 0.15)
+  is_inward = (side != :left or x > 0.21) and (side != :right or x < -0.21)
+  is_outward = (side != :left or x < -0.21) and (side != :right or x > 0.21)
   match expression {
-    :boredom => y > 0.3
-    :suspicion => x.abs() > 0.3
-    :guilt => x.abs() > 0.15 and y > 0.15
-    :innocence => x.abs() > 0.15 and y < -0.15
-    :exasperation => y < -0.3
-    :shock => x.abs() < 0.18 and y.abs() < 0.18
-    :despair => is_outward and y > 0.15
-    :scheming => is_inward and y > 0.15
-    :longing => is_inward and y < -0.15
-    :focus => is_inward and x.abs() > 0.3
-    :vacancy => is_outward and x.abs() > 0.3
-    :delirium => y.abs() > 0.3
+    :boredom => y > 0.35
+    :suspicion => x.abs() > 0.35
+    :guilt => x.abs() > 0.21 and y > 0.21
+    :innocence => x.abs() > 0.21 and y < -0.21
+    :exasperation => y < -0.35
+    :shock => x.abs() < 0.13 and y.abs() < 0.13
+    :despair => is_outward and y > 0.21
+    :scheming => is_inward and y > 0.21
+    :longing => is_inward and y < -0.21
+    :focus => is_inward and x.abs() > 0.35
+    :vacancy => is_outward and x.abs() > 0.35
+    :delirium => y.abs() > 0.35
   }
 }
 
@@ -133,8 +133,8 @@ pub proof fn names_are_deserved(eyes: [Eye], eye: Eye) {
 
 proof fn near_pose_looks_the_part(expression: Expression, side: Side, eye: Eye) {
   spec (on_left, on_right) = (expression.left_gaze, expression.right_gaze)
-  claim if miss(eye, side, on_left, on_right) <= 35
-      or miss(eye, side, on_right.mirrored(), on_left.mirrored()) <= 35 {
+  claim if miss(eye, side, on_left, on_right) <= 25
+      or miss(eye, side, on_right.mirrored(), on_left.mirrored()) <= 25 {
     looks_the_part(expression, side, eye.pupil.place)
   }
 }

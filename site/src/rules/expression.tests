@@ -30,9 +30,9 @@ test "a mirror image counts, but two eyes that disagree about the side don't" {
 }
 
 test "the pupil that's furthest from the pose sets the strength" {
-  expect named([(3, 4), (-12, 16)]) == "Shock 80"
-  expect named([(0, 0), (35, 0)]) == "Shock 65"
-  expect named([(0, 0), (36, 0)]) == "nothing"
+  expect named([(3, 4), (-9, 12)]) == "Shock 85"
+  expect named([(0, 0), (25, 0)]) == "Shock 75"
+  expect named([(0, 0), (26, 0)]) == "nothing"
 }
 
 test "every eye has to join in" {

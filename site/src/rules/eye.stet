@@ -40,7 +40,7 @@ pub Pupil is Json {
 pub Eye is Json
 
 // How the pupil rubs on the card behind it.
-const backing_drag = 0.9
+const backing_drag = 0.6
 const backing_friction = 45.0
 
 // How it meets the rim. A hit that's slower than `gentle_speed` doesn't bounce, so the pupil rolls.
@@ -52,7 +52,7 @@ pub fn Socket.middle(self) -> Vector { vector(F64(@x), F64(@y)) }
 pub fn Socket.covers(self, spot: Vector) -> Bool { (spot - @middle()).length() <= F64(@radius) }
 
 // Cheap eyes are never quite alike, which is what sets a matching pair at odds.
-fn Socket.bounciness(self) -> F64 { 0.5 + F64((@x * 7 + @y * 13).floor_mod(17)) / 100.0 }
+fn Socket.bounciness(self) -> F64 { 0.6 + F64((@x * 7 + @y * 13).floor_mod(17)) / 100.0 }
 
 // Moves the pupil on by a moment, in which the body went from `before` to `after`. Returns how hard
 // the pupil hit the rim, as a speed, which is 0 if it didn't.

@@ -22,12 +22,12 @@ pub fn Gaze.of(place: Place) -> Gaze {
 
 // Rounding to hundredths never makes a glance out to be much more or less than it is.
 spec fn is_fair(percent: Int, offset: F64) -> Bool {
-  (percent < 65 or offset > 0.3)
-    and (percent > -65 or offset < -0.3)
-    and (percent < 36 or offset > 0.15)
-    and (percent > -36 or offset < -0.15)
-    and (percent > 35 or offset < 0.18)
-    and (percent < -35 or offset > -0.18)
+  (percent < 75 or offset > 0.35)
+    and (percent > -75 or offset < -0.35)
+    and (percent < 46 or offset > 0.21)
+    and (percent > -46 or offset < -0.21)
+    and (percent > 25 or offset < 0.13)
+    and (percent < -25 or offset > -0.13)
 }
 
 fn percent_of_play(offset: F64) -> Percent {
