@@ -52,6 +52,9 @@ pub fn Body.advance(edit self, seconds: F64, hook: Vector, grip: Grip?) {
   @angle = (@angle + @spin * seconds + pi).floor_mod(tau) - pi
 }
 
+// Sets it spinning as fast as it can, the way that it's already turning.
+pub fn Body.twirl(edit self) { @spin = top_spin.copysign(@spin) }
+
 fn Body.pull(edit self, spot: Vector, force: Vector, seconds: F64) {
   @velocity += force * seconds
   @spin += turned(spot, @angle).cross(force) / inertia * seconds

@@ -1,0 +1,38 @@
+// Steps and questions that the page's tests share.
+import test_tabs { BrowserTab, css, open_tab, wait }
+
+pub fn stage() -> Text { css("#stage") }
+
+// Opens the page, and waits for the figure to hang still. Its middle is then at (360, 410).
+pub fn open_still() -> BrowserTab {
+  tab = open_tab("/")
+  wait(3s)
+  tab
+}
+
+// The numbers in an attribute such as "translate(1 2) rotate(3)".
+pub fn numbers_in(tab: BrowserTab, selector: Str, name: Str) -> List<F64> {
+  text = tab.attribute(css(selector), name) else panic("{selector} has no {name}")
+  spaced = text.replace("(", " ").replace(")", " ").replace(",", " ")
+  spaced.words().list().filter_map(word => word.to_float())
+}
+
+pub data Pose { x: F64, y: F64, degrees: F64 }
+
+pub fn pose_of(tab: BrowserTab) -> Pose {
+  numbers = numbers_in(tab, "#stage .figure", "transform")
+  Pose { x: numbers[0], y: numbers[1], degrees: numbers[2] }
+}
+
+pub fn distance_from_home(tab: BrowserTab) -> F64 {
+  pose = pose_of(tab)
+  (pose.x - 360.0).hypot(pose.y - 410.0)
+}
+
+// Where each pupil is drawn in its eye, whose radius is 1.
+pub fn pupils_in(tab: BrowserTab, picture: Str) -> List<(F64, F64)> {
+  List.filled_by(tab.count(css("{picture} .eye")), i => {
+    pupil = "{picture} .eye:nth-child({i + 1} of .eye) .pupil"
+    (numbers_in(tab, pupil, "cx")[0], numbers_in(tab, pupil, "cy")[0])
+  })
+}

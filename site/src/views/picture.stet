@@ -1,0 +1,54 @@
+// A figure and its eyes, as SVG. Colors are attributes, so a picture needs no style sheet.
+import ../rules/drawing { Part, ink }
+import ../rules/eye { Eye }
+import ../rules/place { pupil_radius }
+
+pub view Drawing(parts: [Part]) {
+  <g class="drawing" stroke-linecap="round" stroke-linejoin="round">
+    for i, part in parts key i {
+      <path
+        d={part.path}
+        fill={part.fill}
+        stroke={part.stroke}
+        stroke-width={part.width}
+        opacity={part.opacity}
+      />
+    }
+  </g>
+}
+
+pub view Eyes(eyes: [Eye]) {
+  for i, eye in eyes key i { <GooglyEye eye={eye}/> }
+}
+
+// An eye is drawn with a radius of 1 and then scaled, so its pupil's place is used just as it is.
+pub view GooglyEye(eye: Eye) {
+  live place = eye.pupil.place
+
+  <g class="eye" transform="translate({eye.socket.x} {eye.socket.y}) scale({eye.socket.radius})">
+    <circle cy="0.08" r="1.08" fill={ink} opacity="0.35"/>
+    <circle r="1.05" fill="#aab6c8"/>
+    <circle class="white" r="1" fill="#e3e9f2"/>
+    <circle cy="0.06" r="0.92" fill="#ffffff"/>
+    <circle class="pupil" cx={@place.x} cy={@place.y} r={pupil_radius} fill="#0b0d16"/>
+    // This scuff turns with the pupil, which shows that it's rolling.
+    <path
+      class="scuff"
+      d="M -0.2 -0.3 Q 0 -0.42 0.2 -0.3"
+      transform="translate({@place.x} {@place.y}) rotate({eye.pupil.roll.to_degrees()})"
+      fill="none"
+      stroke="#59627d"
+      stroke-width="0.07"
+      stroke-linecap="round"
+    />
+    // The shine on the plastic dome.
+    <path
+      d="M -0.74 -0.24 Q -0.62 -0.66 -0.2 -0.76"
+      fill="none"
+      stroke="#ffffff"
+      stroke-width="0.12"
+      stroke-linecap="round"
+      opacity="0.75"
+    />
+  </g>
+}
