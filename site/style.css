@@ -41,7 +41,7 @@ body {
   position: relative;
   isolation: isolate;
   display: grid;
-  grid-template-rows: minmax(0, 1fr) auto;
+  grid-template-rows: minmax(0, 1fr) auto auto;
   overflow: hidden;
   border-radius: 24px;
   background:
@@ -74,5 +74,85 @@ body {
   flex-wrap: wrap;
   justify-content: center;
   gap: 0.5rem;
-  padding: 0 0.75rem 1rem;
+  padding: 0 0.75rem;
+}
+
+.hint {
+  position: relative;
+  margin: 0;
+  padding: 0.75rem 1rem 1rem;
+  color: #b5d3e8;
+  text-align: center;
+  text-wrap: balance;
+}
+
+.hint.refused {
+  color: var(--sun);
+}
+
+.preview {
+  fill: #ffffff30;
+  stroke: white;
+  stroke-width: 3;
+  stroke-dasharray: 7 7;
+  pointer-events: none;
+}
+
+.preview.peeling {
+  fill: none;
+  stroke: #ff8f7a;
+}
+
+/* The tools. */
+
+.tools {
+  grid-area: tools;
+  display: flex;
+  flex-direction: column;
+  gap: 1rem;
+  overflow-y: auto;
+}
+
+.panel {
+  display: flex;
+  flex-direction: column;
+  gap: 0.75rem;
+  padding: 0.875rem;
+  border-radius: 18px;
+  background: var(--panel);
+}
+
+.panel h2 {
+  display: flex;
+  align-items: baseline;
+  justify-content: space-between;
+  margin: 0;
+  font-size: 1rem;
+}
+
+.panel h2 small {
+  color: #9fbdd6;
+  font-weight: 400;
+  font-variant-numeric: tabular-nums;
+}
+
+.sizer {
+  display: grid;
+  grid-template-columns: 4rem minmax(0, 1fr);
+  align-items: center;
+  gap: 0.5rem;
+}
+
+.eye-buttons {
+  display: flex;
+  flex-wrap: wrap;
+  gap: 0.5rem;
+}
+
+.eye-buttons button {
+  flex: auto;
+}
+
+.eye-buttons button:first-child {
+  flex-basis: 100%;
 }

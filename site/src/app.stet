@@ -1,4 +1,5 @@
-import ./views/tank { MotionButtons, Scene }
+import ./views/tank { Hint, MotionButtons, Scene }
+import ./views/tools { EyeTools }
 
 view Page() {
   <main class="app dark">
@@ -8,6 +9,8 @@ view Page() {
     <section class="tank" aria-label="The toy">
       <div class="water"><Scene/></div>
       <MotionButtons/>
+      <Hint/>
     </section>
+    <div class="tools"><EyeTools/></div>
   </main>
 }

@@ -36,3 +36,17 @@ pub fn pupils_in(tab: BrowserTab, picture: Str) -> List<(F64, F64)> {
     (numbers_in(tab, pupil, "cx")[0], numbers_in(tab, pupil, "cy")[0])
   })
 }
+
+// Clicks at a point of the stage.
+pub fn tap_at(tab: BrowserTab, x: F64, y: F64) {
+  tab.point_at(stage(), x, y)
+  tab.pointer_down()
+  tab.pointer_up()
+}
+
+// Each eye's x, y and radius on the figure.
+pub fn sockets_in(tab: BrowserTab, picture: Str) -> List<List<F64>> {
+  List.filled_by(tab.count(css("{picture} .eye")), i => {
+    numbers_in(tab, "{picture} .eye:nth-child({i + 1} of .eye)", "transform")
+  })
+}

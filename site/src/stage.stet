@@ -1,28 +1,37 @@
 // What hangs on the spring, and how it's moving.
+import storage
 import ./rules/body { Grip }
-import ./rules/eye { Socket }
-import ./rules/face { Face }
-import ./rules/figure { Figure }
+import ./rules/design { Design, first_design }
 import ./rules/plane { Vector }
 import ./rules/press { Press }
 import ./rules/shake { Shake }
 import ./rules/toy { Toy }
 
-const first_eyes = [Socket { x: -170, y: -50, radius: 38 }, Socket { x: -77, y: -62, radius: 47 }]
-
 // Who has hold of the figure.
 type Hand = nobody | pointer(Press) | shaker(Shake)
 
-pub var figure = Figure.creature(:barreleye)
-pub var toy = Toy { face: Face(first_eyes), hook: @figure.hook() }
+live saved = storage.slot("design", first_design)
+
+pub var figure = @saved.value.figure
+pub var toy = Toy { face: @saved.value.face, hook: @figure.hook() }
 pub var is_slow = false
 var hand = Hand.nobody
 
 pub live is_dragging = @hand is :pointer(press) and press.is_drag
 
+pub live is_free = @hand is :nobody
+
+pub fn design() -> Design { Design { figure: @figure, face: @toy.face } }
+
+pub fn hang(next: Design) {
+  @figure = next.figure
+  @toy.face = next.face
+  @saved.set(next)
+}
+
 // The frames stop once everything is still, to spare the battery.
 task animate {
-  run while not (@hand is :nobody and @toy.is_at_rest())
+  run while not (@is_free and @toy.is_at_rest())
 
   var last_frame = await Window.next_frame()
   loop {
@@ -56,8 +65,12 @@ pub fn move_to(pointer_id: Int, point: Vector) {
   if edit @hand is :pointer(press) and press.pointer_id == pointer_id { press.move_to(point) }
 }
 
-pub fn let_go(pointer_id: Int) {
-  if @hand is :pointer(press) and press.pointer_id == pointer_id { @hand = :nobody }
+// Returns the spot of the figure that was tapped, if the press was a tap.
+pub fn let_go(pointer_id: Int) -> Vector? {
+  :pointer(press) = copy @hand else return none
+  if press.pointer_id != pointer_id { return none }
+  @hand = :nobody
+  if press.is_drag { none } else { press.spot }
 }
 
 pub fn shake() { @hand = :shaker(Shake(Random.below(1_000_000))) }

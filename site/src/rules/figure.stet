@@ -4,9 +4,9 @@ import ../art/barreleye
 import ./drawing { Part }
 import ./plane { Vector, vector }
 
-// `hook_y` is how far above its middle the spring is tied on.
-pub table Creature | title: Str  | hook_y: F64 | fact: Str {
-  barreleye        | "Barreleye" | -112.0      | "Its head is clear, and its real eyes are the green barrels inside."
+// The spring is tied on at `hook_y`, and `brow` is where a pair of eyes looks best.
+pub table Creature | title: Str  | hook_y: F64 | brow: (F64, F64) {
+  barreleye        | "Barreleye" | -112.0      | (-124.0, -56.0)
 }
 
 pub type Figure = creature(Creature)
@@ -28,5 +28,11 @@ pub fn Figure.title(self) -> Text {
 pub fn Figure.hook(self) -> Vector {
   match self {
     :creature(creature) => vector(0.0, creature.hook_y)
+  }
+}
+
+pub fn Figure.brow(self) -> Vector {
+  match self {
+    :creature(creature) => vector(creature.brow.0, creature.brow.1)
   }
 }

@@ -3,7 +3,9 @@ import icons { Icon }
 import ../rules/body { stage_size }
 import ../rules/drawing { ink }
 import ../rules/plane { Vector, vector }
+import ../rules/sticking { Refusal }
 import ../stage
+import ../workshop
 import ./picture { Drawing, Eyes }
 import ./spring { Spring }
 
@@ -13,6 +15,8 @@ pub fn point_of(event: PointerEvent) -> Vector {
 }
 
 pub view Scene() {
+  var mouse: Vector? = none
+
   live parts = stage.figure.parts()
   live body = stage.toy.body
   live eye_count = stage.toy.face.eyes.size
@@ -25,9 +29,13 @@ pub view Scene() {
     role="img"
     aria-label="{stage.figure.title()} on a spring, with {@eye_count.with_noun("eye", "eyes")}"
     on.pointerdown={if event.button == 0 { stage.press_at(event.id, point_of(event)) }}
-    on.pointermove={stage.move_to(event.id, point_of(event))}
-    on.pointerup={stage.let_go(event.id)}
-    on.pointercancel={stage.let_go(event.id)}
+    on.pointermove={
+      stage.move_to(event.id, point_of(event))
+      @mouse = if event.touch { none } else { point_of(event) }
+    }
+    on.pointerup={if stage.let_go(event.id) is some(spot) { workshop.tap(spot) }}
+    on.pointercancel={_ = stage.let_go(event.id)}
+    on.pointerleave={@mouse = none}
   >
     <Spring end={@body.point_at(stage.toy.hook)}/>
     <g
@@ -37,8 +45,39 @@ pub view Scene() {
       <Drawing parts={@parts}/>
       <circle cy={stage.toy.hook.y} r="8" fill="#ffd45e" stroke={ink} stroke-width="4"/>
       <Eyes eyes={stage.toy.face.eyes}/>
+      if stage.is_free and @mouse is some(point) { <TapPreview spot={@body.spot_at(point)}/> }
     </g>
   </svg>
+}
+
+// A ring round the eye that a click would stick on or peel off.
+view TapPreview(spot: Vector) {
+  match workshop.plan_at(spot) {
+    :stick(socket) => <circle class="preview" cx={socket.x} cy={socket.y} r={socket.radius}/>
+    :peel(index) => {
+      socket = stage.toy.face.eyes[index].socket
+      <circle class="preview peeling" cx={socket.x} cy={socket.y} r={socket.radius + 7}/>
+    }
+    :refuse(_) => {}
+  }
+}
+
+table explanation(refusal: Refusal) -> Str {
+  :missed      => "Eyes don't stick to water. Tap the figure itself."
+  :crowded     => "There's no room there for another eye."
+  :out_of_eyes => "The packet is empty. Peel an eye off first."
+}
+
+pub view Hint() {
+  <p class="hint" class.refused={workshop.refusal is not none} role="status">
+    if workshop.refusal is some(refusal) {
+      {explanation(refusal)}
+    } else if stage.toy.face.eyes.is_empty() {
+      "Tap the figure to stick on an eye."
+    } else {
+      "Drag to shake. Tap to stick on an eye, or to peel one off."
+    }
+  </p>
 }
 
 pub view MotionButtons() {

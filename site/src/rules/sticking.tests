@@ -1,0 +1,42 @@
+import ./drawing { line, oval, patch }
+
+fn ball(radius: Int) -> Silhouette { Silhouette.of([patch(oval(0, 0, radius, radius), "red")]) }
+
+test "a tap sticks an eye on the figure, peels one that's there, and misses in the water" {
+  face = Face([Socket { x: 90, y: 0, radius: 40 }])
+  expect plan_tap(face, ball(100), vector(-20.4, 9.6), 30)
+    == :stick(Socket { x: -20, y: 10, radius: 30 })
+  expect plan_tap(face, ball(100), vector(45.0, 0.0), 30) == :refuse(:crowded)
+  expect plan_tap(face, ball(100), vector(0.0, 150.0), 30) == :refuse(:missed)
+
+  // This part of the eye hangs over the figure's edge.
+  expect plan_tap(face, ball(100), vector(125.0, 0.0), 30) == :peel(0)
+}
+
+// Adds eyes until there's a refusal.
+fn fill(edit face: Face, silhouette: Silhouette, wanted: Radius) -> Plan {
+  loop {
+    plan = plan_anywhere(face, silhouette, vector(0.0, -10.0), wanted)
+    :stick(socket) = plan else return plan
+    expect silhouette.covers(socket.middle()) and face.stick(socket)
+  }
+}
+
+test "the first two eyes that are added make a pair, and the rest use up the packet" {
+  var face = Face()
+  expect fill(edit face, ball(200), 20) == :refuse(:out_of_eyes)
+  expect face.eyes[0].socket == Socket { x: -23, y: -10, radius: 20 }
+  expect face.eyes[1].socket == Socket { x: 23, y: -10, radius: 20 }
+  expect face.eyes.size == 30 and face.eyes.all(eye => eye.socket.radius == 20)
+}
+
+test "a small figure runs out of room" {
+  var face = Face()
+  expect fill(edit face, ball(30), 60) == :refuse(:crowded)
+  expect 1 <= face.eyes.size <= 3
+}
+
+test "an eye can be added to a line that's far from the brow" {
+  thread = Silhouette.of([line("M 200 150 L 260 150", "red", 4.0)])
+  expect plan_anywhere(Face(), thread, vector(0.0, 0.0), 40) is :stick(_)
+}

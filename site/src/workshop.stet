@@ -1,0 +1,63 @@
+// Sticking eyes on and peeling them off, with Undo.
+import extra/undo
+import ./rules/design { Design }
+import ./rules/drawing { Silhouette }
+import ./rules/eye { Radius }
+import ./rules/face { Face }
+import ./rules/plane { Vector }
+import ./rules/sticking { Plan, Refusal, plan_anywhere, plan_tap }
+import ./stage
+
+pub var eye_radius: Radius = 40
+
+// Why the last tap did nothing, for a few seconds.
+pub var refusal: Refusal? = none
+
+var history = undo.History<Design>.new(max_steps: 100)
+
+pub live can_undo = @history.can_undo()
+live silhouette = Silhouette.of(stage.figure.parts())
+
+pub fn set_eye_radius(radius: Radius) { @eye_radius = radius }
+
+pub fn plan_at(spot: Vector) -> Plan { plan_tap(stage.toy.face, @silhouette, spot, @eye_radius) }
+
+pub fn tap(spot: Vector) { carry_out(plan_at(spot)) }
+
+pub fn add_eye() {
+  carry_out(plan_anywhere(stage.toy.face, @silhouette, stage.figure.brow(), @eye_radius))
+}
+
+fn carry_out(plan: Plan) {
+  var face = copy stage.toy.face
+  match plan {
+    :stick(socket) => _ = face.stick(socket)
+    :peel(index) => face.peel(index)
+    :refuse(reason) => return explain(reason)
+  }
+
+  change_to(Design { figure: stage.figure, face })
+}
+
+action explain(reason: Refusal) {
+  restart if running
+
+  @refusal = reason
+  await sleep(3s)
+  @refusal = none
+}
+
+pub fn peel_all() {
+  if not stage.toy.face.eyes.is_empty() { change_to(Design { figure: stage.figure, face: Face() }) }
+}
+
+fn change_to(design: Design) {
+  @refusal = none
+  @history.record(stage.design())
+  stage.hang(design)
+}
+
+pub fn undo_change() {
+  var design = stage.design()
+  if @history.undo(edit design) { stage.hang(design) }
+}

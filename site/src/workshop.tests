@@ -1,0 +1,68 @@
+import test_tabs { css, open_tab, wait }
+import ./helpers { numbers_in, open_still, sockets_in, stage, tap_at }
+
+with test_tabs
+
+test "a tap sticks on an eye of the chosen size, where the ring showed it" {
+  tab = open_still()
+  tab.type("Size of the next eye", "25")
+  tab.point_at(stage(), 460.0, 430.0)
+  expect numbers_in(tab, ".preview", "r") == [25.0]
+  expect numbers_in(tab, ".preview", "cx") == [100.0]
+    and numbers_in(tab, ".preview", "cy") == [20.0]
+
+  tap_at(tab, 460.0, 430.0)
+  expect sockets_in(tab, "#stage")[2] == [100.0, 20.0, 25.0]
+  expect tab.texts(css(".eye-count")) == ["3 of 30"]
+}
+
+test "a tap on an eye peels that one off, and Undo puts it back" {
+  tab = open_still()
+  expect tab.is_disabled("Undo")
+  tap_at(tab, 190.0, 360.0)
+  expect sockets_in(tab, "#stage") == [[-77.0, -62.0, 47.0]]
+  tab.click("Undo")
+  expect sockets_in(tab, "#stage") == [[-170.0, -50.0, 38.0], [-77.0, -62.0, 47.0]]
+  expect tab.is_disabled("Undo")
+}
+
+test "a tap in the water sticks nothing on, and says why for a while" {
+  tab = open_still()
+  tap_at(tab, 100.0, 650.0)
+  expect tab.count(css("#stage .eye")) == 2 and tab.is_disabled("Undo")
+  expect tab.has_text(css(".hint"), "Eyes don't stick to water.")
+  wait(4s)
+  expect tab.has_text(css(".hint"), "Drag to shake.")
+}
+
+test "a drag that ends where it began isn't a tap, and nor is a touch that's interrupted" {
+  tab = open_still()
+  tab.point_at(stage(), 460.0, 430.0)
+  tab.pointer_down()
+  tab.point_at(stage(), 500.0, 430.0)
+  tab.point_at(stage(), 460.0, 430.0)
+  tab.pointer_up()
+
+  tab.finger_down(stage(), 460.0, 430.0)
+  tab.cancel_touch()
+  expect tab.count(css("#stage .eye")) == 2
+}
+
+test "the buttons peel everything off, and add eyes until the packet is empty" {
+  tab = open_tab("/")
+  tab.click("Peel all off")
+  expect tab.is_disabled("Peel all off") and tab.is_visible("Tap the figure to stick on an eye.")
+
+  tab.type("Size of the next eye", "10")
+  for _ in 0..31 { tab.click("Add an eye") }
+  expect tab.count(css("#stage .eye")) == 30 and tab.count(css("#stage .pupil")) == 30
+  expect tab.has_text(css(".hint"), "The packet is empty.")
+}
+
+test "the eyes are still there after a reload" {
+  tab = open_tab("/")
+  tab.click("Add an eye")
+  before = sockets_in(tab, "#stage")
+  tab.reload()
+  expect before.size == 3 and sockets_in(tab, "#stage") == before
+}
