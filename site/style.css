@@ -136,6 +136,37 @@ body {
   font-variant-numeric: tabular-nums;
 }
 
+.shelf {
+  display: grid;
+  grid-template-columns: repeat(3, minmax(0, 1fr));
+  gap: 0.25rem;
+}
+
+.shelf button {
+  display: flex;
+  flex-direction: column;
+  align-items: center;
+  gap: 0.125rem;
+  padding: 0.375rem 0.125rem;
+  border-radius: 12px;
+  font-size: 0.75rem;
+}
+
+.shelf button:hover {
+  background: #ffffff14;
+}
+
+.shelf button[aria-pressed="true"] {
+  background: #17507a;
+  box-shadow: inset 0 0 0 2px var(--sun);
+}
+
+.shelf svg {
+  width: 100%;
+  max-width: 5.5rem;
+  height: auto;
+}
+
 .sizer {
   display: grid;
   grid-template-columns: 4rem minmax(0, 1fr);

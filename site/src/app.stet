@@ -1,3 +1,4 @@
+import ./views/shelf { Shelf }
 import ./views/tank { Hint, MotionButtons, Scene }
 import ./views/tools { EyeTools }
 
@@ -11,6 +12,6 @@ view Page() {
       <MotionButtons/>
       <Hint/>
     </section>
-    <div class="tools"><EyeTools/></div>
+    <div class="tools"><Shelf/><EyeTools/></div>
   </main>
 }

@@ -1,8 +1,9 @@
 // What hangs on the spring, and how it's moving.
 import storage
-import ./rules/body { Grip }
+import ./rules/body { Body, Grip, home }
 import ./rules/design { Design, first_design }
-import ./rules/plane { Vector }
+import ./rules/figure { Figure }
+import ./rules/plane { Vector, vector }
 import ./rules/press { Press }
 import ./rules/shake { Shake }
 import ./rules/toy { Toy }
@@ -24,9 +25,17 @@ pub live is_free = @hand is :nobody
 pub fn design() -> Design { Design { figure: @figure, face: @toy.face } }
 
 pub fn hang(next: Design) {
-  @figure = next.figure
+  if next.figure != @figure { drop_in(next.figure) }
   @toy.face = next.face
   @saved.set(next)
+}
+
+// A new figure falls onto the spring from above.
+fn drop_in(next: Figure) {
+  @figure = next
+  @hand = :nobody
+  @toy.hook = next.hook()
+  @toy.body = Body { position: home + vector(14.0, -90.0), angle: 0.1 }
 }
 
 // The frames stop once everything is still, to spare the battery.

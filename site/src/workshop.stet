@@ -1,9 +1,10 @@
-// Sticking eyes on and peeling them off, with Undo.
+// Choosing a figure, sticking eyes on it and peeling them off, with Undo.
 import extra/undo
 import ./rules/design { Design }
 import ./rules/drawing { Silhouette }
 import ./rules/eye { Radius }
 import ./rules/face { Face }
+import ./rules/figure { Figure }
 import ./rules/plane { Vector }
 import ./rules/sticking { Plan, Refusal, plan_anywhere, plan_tap }
 import ./stage
@@ -49,6 +50,10 @@ action explain(reason: Refusal) {
 
 pub fn peel_all() {
   if not stage.toy.face.eyes.is_empty() { change_to(Design { figure: stage.figure, face: Face() }) }
+}
+
+pub fn choose(figure: Figure) {
+  if figure != stage.figure { change_to(Design { figure }) }
 }
 
 fn change_to(design: Design) {

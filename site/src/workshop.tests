@@ -66,3 +66,31 @@ test "the eyes are still there after a reload" {
   tab.reload()
   expect before.size == 3 and sockets_in(tab, "#stage") == before
 }
+
+test "another creature comes bare, and Undo brings back the last one with its eyes" {
+  tab = open_tab("/")
+  tab.click("Blobfish")
+  expect tab.name_of(stage()) == "Blobfish on a spring, with 0 eyes"
+  expect tab.texts(css(`.shelf [aria-pressed="true"]`)) == ["Blobfish"]
+  tab.click("Undo")
+  expect tab.name_of(stage()) == "Barreleye on a spring, with 2 eyes"
+}
+
+test "choosing the creature that's already hanging leaves its eyes on" {
+  tab = open_tab("/")
+  tab.click("Barreleye")
+  expect tab.count(css("#stage .eye")) == 2 and tab.is_disabled("Undo")
+}
+
+test "eyes stick to the creature that's hanging now" {
+  tab = open_tab("/")
+  tab.set_frame_rate(20)
+  tab.click("Toast")
+  wait(10s)
+
+  // This is where the barreleye's tail was.
+  tap_at(tab, 600.0, 418.0)
+  expect tab.count(css("#stage .eye")) == 0
+  tap_at(tab, 240.0, 560.0)
+  expect tab.count(css("#stage .eye")) == 1
+}
