@@ -61,3 +61,7 @@ test "no face fits two expressions" (a: (i8, i8), b: (i8, i8)) {
   eyes = row_of([(Int(a.0), Int(a.1)), (Int(b.0), Int(b.1))])
   expect Expression.all.count(expression => strength_of(expression, eyes) >= faintest) <= 1
 }
+
+test "a new eye has no expression yet" {
+  expect described([Eye { socket: Socket { x: 0, y: 0, radius: 40 } }]) == "nothing"
+}

@@ -27,8 +27,11 @@ pub data Pupil {
   spin: F64 = 0.0,
 }
 
+// A new eye's pupil drops from one side. In the middle, it would be a perfect Shock for nothing.
+const new_pupil = Pupil { place: Place.nearest(0.14, 0.1) }
+
 // There's no way to write an eye that has no pupil, or two.
-pub data Eye { socket: Socket, pupil: Pupil = Pupil {} }
+pub data Eye { socket: Socket, pupil: Pupil = new_pupil }
 
 pub Socket is Json
 

@@ -2,7 +2,9 @@ import json
 
 const moment = 1.0 / 480.0
 
-fn eye_at(x: Coordinate, radius: Radius = 40) -> Eye { Eye { socket: Socket { x, y: 0, radius } } }
+fn eye_at(x: Coordinate, radius: Radius = 40) -> Eye {
+  Eye { socket: Socket { x, y: 0, radius }, pupil: Pupil {} }
+}
 
 // Carries the eye for some moments on a body that keeps its speed and its spin, and counts the
 // hits.

@@ -1,6 +1,6 @@
 // A figure and its eyes, as SVG. Colors are attributes, so a picture needs no style sheet.
 import ../rules/drawing { Part, ink }
-import ../rules/eye { Eye }
+import ../rules/eye { Eye, Socket }
 import ../rules/place { pupil_radius }
 
 pub view Drawing(parts: [Part]) {
@@ -18,16 +18,25 @@ pub view Drawing(parts: [Part]) {
 }
 
 pub view Eyes(eyes: [Eye]) {
+  // The rims go down first, so that a large eye's never covers a small one that touches it.
+  for i, eye in eyes key i { <Rim socket={eye.socket}/> }
   for i, eye in eyes key i { <GooglyEye eye={eye}/> }
 }
 
-// An eye is drawn with a radius of 1 and then scaled, so its pupil's place is used just as it is.
-pub view GooglyEye(eye: Eye) {
-  live place = eye.pupil.place
+fn placement(socket: Socket) -> Text { "translate({socket.x} {socket.y}) scale({socket.radius})" }
 
-  <g class="eye" transform="translate({eye.socket.x} {eye.socket.y}) scale({eye.socket.radius})">
+view Rim(socket: Socket) {
+  <g transform={placement(socket)}>
     <circle cy="0.08" r="1.08" fill={ink} opacity="0.35"/>
     <circle r="1.05" fill="#aab6c8"/>
+  </g>
+}
+
+// An eye is drawn with a radius of 1 and then scaled, so its pupil's place is used just as it is.
+view GooglyEye(eye: Eye) {
+  live place = eye.pupil.place
+
+  <g class="eye" transform={placement(eye.socket)}>
     <circle class="white" r="1" fill="#e3e9f2"/>
     <circle cy="0.06" r="0.92" fill="#ffffff"/>
     <circle class="pupil" cx={@place.x} cy={@place.y} r={pupil_radius} fill="#0b0d16"/>

@@ -5,7 +5,7 @@ import ../rules/face { most_eyes }
 import ../rules/place { Place }
 import ../stage
 import ../workshop
-import ./picture { GooglyEye }
+import ./picture { Eyes }
 
 pub view EyeTools() {
   live used = stage.toy.face.eyes.size
@@ -17,7 +17,7 @@ pub view EyeTools() {
   <section class="panel">
     <h2>"Stick on eyes" <small class="eye-count">"{@used} of {most_eyes}"</small></h2>
     <div class="sizer">
-      <svg viewBox="-135 -135 270 270" aria-hidden="true"><GooglyEye eye={@sample}/></svg>
+      <svg viewBox="-135 -135 270 270" aria-hidden="true"><Eyes eyes={[@sample]}/></svg>
       <label>
         "Size of the next eye"
         <input
