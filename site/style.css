@@ -41,7 +41,7 @@ body {
   position: relative;
   isolation: isolate;
   display: grid;
-  grid-template-rows: minmax(0, 1fr) auto auto;
+  grid-template-rows: minmax(0, 1fr) auto auto auto;
   overflow: hidden;
   border-radius: 24px;
   background:
@@ -66,6 +66,21 @@ body {
 
 .stage.dragging {
   cursor: grabbing;
+}
+
+.mood {
+  position: relative;
+  margin: 0 0 0.75rem;
+  color: #8fb4cf;
+  font-size: 1.5rem;
+  line-height: 2rem;
+  font-variant-numeric: tabular-nums;
+  text-align: center;
+  pointer-events: none;
+}
+
+.mood strong {
+  color: white;
 }
 
 .controls {
@@ -186,4 +201,128 @@ body {
 
 .eye-buttons button:first-child {
   flex-basis: 100%;
+}
+
+/* The album. */
+
+.album {
+  grid-area: album;
+  overflow-y: auto;
+}
+
+.album footer {
+  display: flex;
+  align-items: center;
+  justify-content: space-between;
+  gap: 0.5rem;
+  margin-top: auto;
+  color: #9fbdd6;
+  font-size: 0.8125rem;
+}
+
+.album footer p {
+  margin: 0;
+}
+
+.album footer button {
+  flex: none;
+}
+
+.cards {
+  display: grid;
+  grid-template-columns: repeat(auto-fill, minmax(5.5rem, 1fr));
+  gap: 1rem 0.625rem;
+  margin: 0;
+  padding: 0.25rem 0 0;
+  list-style: none;
+}
+
+.cards li {
+  margin: 0;
+}
+
+.cards li:nth-child(odd) { --tilt: -2deg }
+.cards li:nth-child(even) { --tilt: 1.5deg }
+.cards li:nth-child(5n) { --tilt: 2.5deg }
+
+.photo {
+  position: relative;
+  display: flex;
+  flex-direction: column;
+  width: 100%;
+  padding: 5px 5px 0;
+  border-radius: 5px;
+  background: #fffaf0;
+  color: var(--ink);
+  box-shadow: 0 3px 10px #0008;
+  rotate: var(--tilt);
+  transition: box-shadow 0.4s, scale 0.2s;
+}
+
+.photo svg {
+  width: 100%;
+  height: auto;
+  border-radius: 2px;
+}
+
+.photo .name {
+  font-size: 0.71875rem;
+  font-weight: 700;
+  line-height: 2rem;
+  letter-spacing: -0.02em;
+  text-align: center;
+  white-space: nowrap;
+}
+
+.photo .strength,
+.photo .news {
+  position: absolute;
+  top: -0.5rem;
+  right: -0.25rem;
+  padding: 0 0.375rem;
+  border-radius: 1rem;
+  background: #bfeaf5;
+  font-size: 0.75rem;
+  font-weight: 700;
+  line-height: 1.25rem;
+}
+
+.photo .news.first {
+  background: var(--sun);
+}
+
+.photo.fresh {
+  box-shadow: 0 0 0 3px var(--sun), 0 0 22px var(--sun);
+}
+
+.photo.missing {
+  background: none;
+  color: #9fbdd6;
+  box-shadow: none;
+  outline: 2px dashed var(--panel-edge);
+  outline-offset: -2px;
+  rotate: none;
+}
+
+.pose {
+  opacity: 0.35;
+}
+
+.latest {
+  --tilt: 5deg;
+  position: absolute;
+  top: 1.25rem;
+  right: 1.25rem;
+  width: 9.25rem;
+  pointer-events: none;
+}
+
+@media (prefers-reduced-motion: no-preference) {
+  .latest .photo {
+    animation: snap 0.25s ease-out;
+  }
+}
+
+@keyframes snap {
+  from { scale: 1.25; rotate: -4deg }
 }

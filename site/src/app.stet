@@ -1,6 +1,11 @@
+import widgets/dialog
+import ./camera
+import ./views/album_page { AlbumPage, LatestCatch }
 import ./views/shelf { Shelf }
-import ./views/tank { Hint, MotionButtons, Scene }
+import ./views/tank { Hint, Mood, MotionButtons, Scene }
 import ./views/tools { EyeTools }
+
+claim before camera.empty_album() { dialog.confirm returned true }
 
 view Page() {
   <main class="app dark">
@@ -9,9 +14,13 @@ view Page() {
     </header>
     <section class="tank" aria-label="The toy">
       <div class="water"><Scene/></div>
+      <LatestCatch/>
+      <Mood/>
       <MotionButtons/>
       <Hint/>
     </section>
     <div class="tools"><Shelf/><EyeTools/></div>
+    <AlbumPage/>
+    <dialog.ConfirmDialog/>
   </main>
 }

@@ -1,11 +1,21 @@
 // Steps and questions that the page's tests share.
-import test_tabs { BrowserTab, css, open_tab, wait }
+import json
+import test_tabs { BrowserTab, css, open_blank_tab, open_tab, wait }
+import ./rules/design { Design }
 
 pub fn stage() -> Text { css("#stage") }
 
 // Opens the page, and waits for the figure to hang still. Its middle is then at (360, 410).
 pub fn open_still() -> BrowserTab {
   tab = open_tab("/")
+  wait(3s)
+  tab
+}
+
+pub fn open_with_album(snapshots: List<Design>) -> BrowserTab {
+  tab = open_blank_tab()
+  tab.store(:local, "album", json.encode(snapshots))
+  tab.visit("/")
   wait(3s)
   tab
 }

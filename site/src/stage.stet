@@ -1,5 +1,6 @@
 // What hangs on the spring, and how it's moving.
 import storage
+import ./camera
 import ./rules/body { Body, Grip, home }
 import ./rules/design { Design, first_design }
 import ./rules/figure { Figure }
@@ -28,6 +29,7 @@ pub fn hang(next: Design) {
   if next.figure != @figure { drop_in(next.figure) }
   @toy.face = next.face
   @saved.set(next)
+  camera.look_at(next)
 }
 
 // A new figure falls onto the spring from above.
@@ -54,6 +56,7 @@ fn advance(seconds: F64) {
   grip = next_grip(seconds)
   if grip is none { @hand = :nobody }
   @toy.advance(seconds, grip)
+  camera.look_at(design())
 }
 
 fn next_grip(seconds: F64) -> Grip? {

@@ -1,12 +1,5 @@
 import json
-import ./face { Face }
-import ./figure { Creature }
-import ./poses { row_of }
-
-fn snapshot_of(looks: [(Int, Int)], creature: Creature = :toast) -> Design {
-  face = json.decode<Face>("\{\"eyes\":{json.encode(row_of(looks))}}")
-  Design { figure: :creature(creature), face }
-}
+import ./poses { snapshot_of }
 
 fn listed(album: Album) -> List<Text> {
   album.entries.map((expression, entry) => {

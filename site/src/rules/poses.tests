@@ -1,5 +1,9 @@
 // Eyes that are posed by hand, for the tests of expressions and of the album.
+import json
+import ./design { Design }
 import ./eye { Eye, Pupil, Socket }
+import ./face { Face }
+import ./figure { Creature }
 import ./place { Place, play }
 
 // A row of eyes from left to right. Each look is in hundredths of the way to the rim.
@@ -8,4 +12,10 @@ pub fn row_of(looks: [(Int, Int)]) -> List<Eye> {
     place = Place.nearest(F64(looks[i].0) * play / 100.0, F64(looks[i].1) * play / 100.0)
     Eye { socket: Socket { x: i * 100 - 300, y: 0, radius: 40 }, pupil: Pupil { place } }
   })
+}
+
+// Only physics can move a face's pupils, so this goes through the saved form.
+pub fn snapshot_of(looks: [(Int, Int)], creature: Creature = :toast) -> Design {
+  face = json.decode<Face>("\{\"eyes\":{json.encode(row_of(looks))}}")
+  Design { figure: :creature(creature), face }
 }

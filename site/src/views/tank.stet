@@ -2,6 +2,7 @@
 import icons { Icon }
 import ../rules/body { stage_size }
 import ../rules/drawing { ink }
+import ../rules/expression { read_eyes }
 import ../rules/plane { Vector, vector }
 import ../rules/sticking { Refusal }
 import ../stage
@@ -60,6 +61,22 @@ view TapPreview(spot: Vector) {
     }
     :refuse(_) => {}
   }
+}
+
+// The name of the face that's being made right now.
+pub view Mood() {
+  live eyes = stage.toy.face.eyes
+
+  <p class="mood">
+    if read_eyes(@eyes) is some(reading) {
+      <strong>{reading.expression.title}</strong>
+      " {reading.strength}%"
+    } else if @eyes.is_empty() {
+      "No eyes, no feelings"
+    } else {
+      "Inscrutable"
+    }
+  </p>
 }
 
 table explanation(refusal: Refusal) -> Str {

@@ -1,0 +1,133 @@
+import json
+import test_tabs { BrowserTab, css, open_blank_tab, open_tab, wait }
+import ./helpers { open_still, open_with_album, pupils_in }
+import ./rules/poses { snapshot_of }
+
+with test_tabs
+
+// The album's cards that have been caught, as in "Boredom" => 99.
+fn album_of(tab: BrowserTab) -> Map<Text, Int> {
+  names = tab.texts(css(".cards .photo:not(.missing) .name"))
+  strengths = tab.texts(css(".cards .strength"))
+  Map.of(List.filled_by(names.size, i => i), i => (names[i], percent_in(strengths[i])))
+}
+
+fn percent_in(text: Str) -> Int {
+  text.replace("%", "").to_int() else panic("not a percentage")
+}
+
+test "the first catch is the face that it makes at rest" {
+  tab = open_tab("/")
+  expect tab.texts(css(".album-count")) == ["0 of 12 caught"] and tab.is_disabled("Empty album")
+  expect tab.texts(css(".mood")) == ["Inscrutable"]
+  wait(1s)
+  expect tab.texts(css(".latest .news")) == ["New!"]
+
+  wait(5s)
+  expect tab.texts(css(".mood strong")) == ["Boredom"] and tab.count(css(".latest .photo")) == 0
+  expect album_of(tab).keys() == ["Boredom"]
+    and tab.texts(css(".album-count")) == ["1 of 12 caught"]
+  tab.click("Peel all off")
+  expect tab.texts(css(".mood")) == ["No eyes, no feelings"]
+}
+
+test "the album ends up with the best of each name that was shown, and with nothing else" {
+  tab = open_still()
+  tab.set_frame_rate(50)
+  var best = album_of(tab)
+  for frame in 0..300 {
+    if frame % 100 == 0 { tab.click("Shake") }
+    wait(20ms)
+    (name, some(percent)) = tab.texts(css(".mood"))[0].cut(' ') else continue
+    best[name] = max(percent_in(percent), best.get(name) else 0)
+  }
+
+  expect best.size >= 5 and album_of(tab) == best
+  expect tab.texts(css(".album-count")) == ["{best.size} of 12 caught"]
+}
+
+// The clock positions of the left and the right pupil in each pose, where 0 is the eye's middle.
+const hours = [
+  ("Boredom", 6.0, 6.0), ("Suspicion", 9.0, 9.0), ("Guilt", 7.5, 7.5), ("Innocence", 1.5, 1.5),
+  ("Exasperation", 12.0, 12.0), ("Shock", 0.0, 0.0), ("Despair", 7.5, 4.5), ("Scheming", 4.5, 7.5),
+  ("Longing", 1.5, 10.5), ("Focus", 3.0, 9.0), ("Vacancy", 9.0, 3.0), ("Delirium", 12.0, 6.0),
+]
+
+fn percent_from(pupil: (F64, F64), hour: F64) -> F64 {
+  (angle, length) = ((hour * 30.0).to_radians(), if hour == 0.0 { 0.0 } else { 1.0 })
+  (pupil.0 / 0.48 - angle.sin() * length).hypot(pupil.1 / 0.48 + angle.cos() * length) * 100.0
+}
+
+test "each card's strength is that of the pupils in its picture" {
+  tab = open_tab("/")
+  for _ in 0..5 {
+    tab.click("Shake")
+    wait(2s)
+  }
+
+  caught = album_of(tab)
+  expect caught.size >= 7
+  for (name, left_hour, right_hour) in hours {
+    strength = caught.get(name) else continue
+    [left, right] = pupils_in(tab, ".cards .{name.lower_ascii()}") else panic("it has two eyes")
+    miss = max(percent_from(left, left_hour), percent_from(right, right_hour))
+    mirror_miss =
+      max(percent_from((-right.0, right.1), left_hour), percent_from((-left.0, left.1), right_hour))
+    expect F64(strength).is_near(100.0 - min(miss, mirror_miss), 2.0)
+  }
+}
+
+test "a snapshot stays as it was when the toy changes, and after a reload" {
+  tab = open_still()
+  before = pupils_in(tab, ".cards .boredom")
+  tab.click("Toast")
+  wait(1s)
+  tab.reload()
+  expect before.size == 2 and pupils_in(tab, ".cards .boredom") == before
+}
+
+test "a catch doesn't undo a better one that another tab has just saved" {
+  tab = open_still()
+  theirs = [snapshot_of([(100, 0), (100, 0)]), snapshot_of([(100, 0), (-90, 0)])]
+  tab.store(:local, "album", json.encode(theirs), is_heard: false)
+  tab.click("Shake")
+  wait(3s)
+  tab.reload()
+  expect album_of(tab).get("Suspicion") == 100 and album_of(tab).get("Focus") == 90
+}
+
+test "two tabs that are shaken at once fill one album" {
+  (first, second) = (open_tab("/"), open_tab("/"))
+  first.click("Shake")
+  second.click("Twirl")
+  wait(4s)
+  expect album_of(first).size >= 4 and album_of(first) == album_of(second)
+}
+
+test "the album is emptied only after a yes" {
+  tab = open_with_album([snapshot_of([(0, 0), (0, 10)])])
+  tab.click("Empty album")
+  tab.click("Cancel")
+  expect album_of(tab).get("Shock") == 90
+  tab.click("Empty album")
+  tab.click("Empty it")
+  expect tab.texts(css(".album-count")) == ["0 of 12 caught"]
+}
+
+test "saved data that's damaged doesn't stop the toy" {
+  tab = open_blank_tab()
+  damaged = json.encode([snapshot_of([(0, 0)])]).replace(`"place":{"x":0`, `"place":{"x":9`)
+  tab.store(:local, "album", damaged)
+  tab.store(:local, "design", "[")
+  tab.visit("/")
+  wait(3s)
+  expect tab.count(css("#stage .eye")) == 2 and album_of(tab).keys() == ["Boredom"]
+}
+
+test "with no room to save, the album still fills for this visit" {
+  tab = open_still()
+  tab.set_storage_full(true)
+  tab.click("Shake")
+  wait(3s)
+  expect album_of(tab).size >= 3
+}

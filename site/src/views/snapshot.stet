@@ -1,0 +1,42 @@
+// Pictures of an expression: one that has been caught, and the pose to aim for.
+import ../rules/design { Design }
+import ../rules/expression { Expression }
+import ../rules/eye { Eye, Pupil, Socket }
+import ../rules/gaze { Gaze }
+import ../rules/place { Place, play }
+import ./picture { Drawing, Eyes }
+
+// The camera turns with the figure, so every snapshot is upright. `margin` is how much is shown
+// round the eyes.
+pub view Snapshot(design: Design, margin: Int = 50, ...svg) {
+  live frame = frame_round(design.face.eyes, margin)
+
+  <svg class="snapshot" viewBox="{@frame.x} {@frame.y} {@frame.size} {@frame.size}" ...>
+    <rect x={@frame.x} y={@frame.y} width={@frame.size} height={@frame.size} fill="#12587c"/>
+    <Drawing parts={design.figure.parts()}/>
+    <Eyes eyes={design.face.eyes}/>
+  </svg>
+}
+
+data Square { x: Int, y: Int, size: Int }
+
+// The eyes sit a little above the middle, which leaves room for a mouth.
+fn frame_round(eyes: [Eye], margin: Int) -> Square {
+  left = eyes.map(eye => eye.socket.x - eye.socket.radius).min() else 0
+  right = eyes.map(eye => eye.socket.x + eye.socket.radius).max() else 0
+  top = eyes.map(eye => eye.socket.y - eye.socket.radius).min() else 0
+  bottom = eyes.map(eye => eye.socket.y + eye.socket.radius).max() else 0
+  size = max(right - left, bottom - top) + 2 * margin
+  Square { x: (left + right - size) / 2, y: (top + bottom - size) / 2 + margin / 3, size }
+}
+
+pub view Pose(expression: Expression) {
+  <svg class="pose" viewBox="-130 -130 260 260" aria-hidden="true">
+    <Eyes eyes={[posed(-50, expression.left_gaze), posed(50, expression.right_gaze)]}/>
+  </svg>
+}
+
+fn posed(x: i8, gaze: Gaze) -> Eye {
+  place = Place.nearest(F64(gaze.x) / 100.0 * play, F64(gaze.y) / 100.0 * play)
+  Eye { socket: Socket { x, y: 0, radius: 44 }, pupil: Pupil { place } }
+}
