@@ -210,7 +210,7 @@ body {
   overflow-y: auto;
 }
 
-.album footer {
+.album > footer {
   display: flex;
   align-items: center;
   justify-content: space-between;
@@ -220,11 +220,11 @@ body {
   font-size: 0.8125rem;
 }
 
-.album footer p {
+.album > footer p {
   margin: 0;
 }
 
-.album footer button {
+.album > footer button {
   flex: none;
 }
 
@@ -257,6 +257,11 @@ body {
   box-shadow: 0 3px 10px #0008;
   rotate: var(--tilt);
   transition: box-shadow 0.4s, scale 0.2s;
+}
+
+button.photo:hover {
+  z-index: 1;
+  scale: 1.06;
 }
 
 .photo svg {
@@ -299,12 +304,12 @@ body {
   background: none;
   color: #9fbdd6;
   box-shadow: none;
-  outline: 2px dashed var(--panel-edge);
-  outline-offset: -2px;
+  padding: 3px 3px 0;
+  border: 2px dashed var(--panel-edge);
   rotate: none;
 }
 
-.pose {
+.missing .pose {
   opacity: 0.35;
 }
 
@@ -325,4 +330,36 @@ body {
 
 @keyframes snap {
   from { scale: 1.25; rotate: -4deg }
+}
+
+/* The dialogs. */
+
+dialog {
+  background: var(--panel);
+}
+
+dialog.close-up {
+  width: min(27rem, 100vw - 2rem);
+  text-align: center;
+}
+
+.close-up > svg {
+  display: block;
+  width: auto;
+  max-width: 100%;
+  height: auto;
+  max-height: 62dvh;
+  margin-inline: auto;
+}
+
+.close-up > .pose {
+  width: 12rem;
+}
+
+.close-up h2 {
+  justify-content: center;
+}
+
+.close-up footer {
+  justify-content: center;
 }

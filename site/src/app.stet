@@ -1,4 +1,5 @@
 import widgets/dialog
+import widgets/toasts
 import ./camera
 import ./views/album_page { AlbumPage, LatestCatch }
 import ./views/shelf { Shelf }
@@ -22,5 +23,6 @@ view Page() {
     <div class="tools"><Shelf/><EyeTools/></div>
     <AlbumPage/>
     <dialog.ConfirmDialog/>
+    <toasts.ToastList/>
   </main>
 }

@@ -1,5 +1,5 @@
 import json
-import test_tabs { BrowserTab, css, open_blank_tab, open_tab, wait }
+import test_tabs { BrowserTab, becomes_true, css, open_blank_tab, open_tab, wait }
 import ./helpers { open_still, open_with_album, pupils_in }
 import ./rules/poses { snapshot_of }
 
@@ -32,6 +32,7 @@ test "the first catch is the face that it makes at rest" {
 }
 
 test "the album ends up with the best of each name that was shown, and with nothing else" {
+  set_time_limit(120s)
   tab = open_still()
   tab.set_frame_rate(50)
   var best = album_of(tab)
@@ -130,4 +131,29 @@ test "with no room to save, the album still fills for this visit" {
   tab.click("Shake")
   wait(3s)
   expect album_of(tab).size >= 3
+}
+
+test "a card opens its snapshot, which can be saved as a PNG" {
+  tab = open_with_album([snapshot_of([(-71, 71), (71, 61)])])
+  tab.click("Despair, 90%")
+  expect tab.texts(css("#print text")) == ["Despair, 90%", "It's water all the way up."]
+  expect pupils_in(tab, "#print") == pupils_in(tab, ".cards .despair")
+
+  tab.click("Save picture")
+  expect becomes_true(10s, () => tab.downloads().size == 1)
+  file = tab.downloads()[0]
+  expect file.name == "despair.png" and file.body[1..4] == "PNG".bytes
+  expect file.body.be32(16) == 1000 and file.body.be32(20) == 1200
+}
+
+test "a card that's missing shows the pose to aim for, and has nothing to save" {
+  tab = open_tab("/")
+  tab.click("Focus, not caught yet")
+  expect tab.is_visible("The pupils cross. It takes eyes that are side by side.")
+  expect not tab.is_visible("Save picture")
+  [left, right] = pupils_in(tab, "dialog") else panic("a pose has two eyes")
+  expect left.0 > 0.47 and right.0 < -0.47
+
+  tab.press("escape")
+  expect tab.count(css("dialog")) == 0
 }

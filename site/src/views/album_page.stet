@@ -1,15 +1,19 @@
 // The album, with a place for each expression.
 import ../camera
 import ../rules/expression { Expression }
+import ./close_up { CloseUp }
 import ./snapshot { Pose, Snapshot }
 
 pub view AlbumPage() {
+  var opened: Expression? = none
   live caught = camera.album.entries.size
 
   <section class="album panel">
     <h2>"Album" <small class="album-count">"{@caught} of {Expression.all.size} caught"</small></h2>
     <ul class="cards">
-      for expression in Expression.all { <li><Card expression={expression}/></li> }
+      for expression in Expression.all {
+        <li><Card expression={expression} on.open={@opened = expression}/></li>
+      }
     </ul>
     <footer>
       <p>
@@ -23,14 +27,18 @@ pub view AlbumPage() {
         "Empty album"
       </button>
     </footer>
+    if @opened is some(expression) { <CloseUp expression={expression} on.close={@opened = none}/> }
   </section>
 }
 
-view Card(expression: Expression) {
+view Card(expression: Expression, on.open) {
   live entry = camera.album.entries.get(expression)
+  live status = if @entry is some(entry) { "{entry.strength}%" } else { "not caught yet" }
 
-  <div
-    class="photo {expression.name}"
+  <button
+    class="plain photo {expression.name}"
+    aria-label="{expression.title}, {@status}"
+    on.click={on.open()}
     class.missing={@entry is none}
     class.fresh={camera.latest?.expression == expression}
   >
@@ -41,7 +49,7 @@ view Card(expression: Expression) {
       <Pose expression={expression}/>
     }
     <span class="name">{expression.title}</span>
-  </div>
+  </button>
 }
 
 // The newest snapshot, which is shown in the corner of the tank for a moment.
