@@ -6,6 +6,7 @@ import ../art/blobfish
 import ../art/octopus
 import ../art/teapot
 import ../art/toast
+import ./doodle { Doodle }
 import ./drawing { Part }
 import ./plane { Vector, vector }
 
@@ -19,7 +20,7 @@ pub table Creature | title: Str  | hook_y: F64 | brow: (F64, F64) {
   teapot           | "Teapot"    | -160.0      | (0.0, -16.0)
 }
 
-pub type Figure = creature(Creature)
+pub type Figure = creature(Creature) | doodle(Doodle)
 
 pub Figure is Json
 
@@ -31,23 +32,27 @@ pub fn Figure.parts(self) -> List<Part> {
     :creature(:octopus) => octopus.parts
     :creature(:toast) => toast.parts
     :creature(:teapot) => teapot.parts
+    :doodle(doodle) => doodle.hung_parts()
   }
 }
 
 pub fn Figure.title(self) -> Text {
   match self {
     :creature(creature) => creature.title
+    :doodle(_) => "Your doodle"
   }
 }
 
 pub fn Figure.hook(self) -> Vector {
   match self {
     :creature(creature) => vector(0.0, creature.hook_y)
+    :doodle(doodle) => doodle.hook()
   }
 }
 
 pub fn Figure.brow(self) -> Vector {
   match self {
     :creature(creature) => vector(creature.brow.0, creature.brow.1)
+    :doodle(doodle) => doodle.brow()
   }
 }

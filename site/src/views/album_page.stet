@@ -27,7 +27,9 @@ pub view AlbumPage() {
         "Empty album"
       </button>
     </footer>
-    if @opened is some(expression) { <CloseUp expression={expression} on.close={@opened = none}/> }
+    if @opened is some(expression) {
+      <CloseUp expression={expression} on.close={@opened = none}/>
+    }
   </section>
 }
 

@@ -1,0 +1,138 @@
+// A figure that the player draws. Its points are on the sketch pad, whose middle is the origin.
+import json { Json }
+import ./drawing { Part, ink, line, shape }
+import ./plane { Vector, vector }
+
+pub const half_width = 280
+pub const half_height = 210
+
+// Twelve snapshots of a doodle have to fit in the browser's storage, so the crayons run out.
+pub const most_points = 2500
+
+// A stroke takes a new point once the pointer has gone this far.
+const spacing = 5.0
+
+// A doodle is scaled to fit this box when it's hung, but a speck isn't blown up to fill it.
+const hung_size = vector(500.0, 350.0)
+const largest_scale = 3.0
+
+pub table Crayon | title: Str | color: Literal {
+  yellow         | "Yellow"   | "#ffd45e"
+  orange         | "Orange"   | "#ffa45c"
+  red            | "Red"      | "#f2635f"
+  pink           | "Pink"     | "#f7b0cf"
+  purple         | "Purple"   | "#a98af0"
+  green          | "Green"    | "#7fd97a"
+  white          | "White"    | "#fff6e6"
+  black          | "Black"    | "#141b33"
+}
+
+type Across = Int where -half_width <= it <= half_width
+type Down = Int where -half_height <= it <= half_height
+
+pub type Stroke { crayon: Crayon, points: List<(Across, Down)> }
+  claim @points.size > 0
+
+pub data Doodle { strokes: List<Stroke> = [] }
+
+pub Stroke is Json
+pub Doodle is Json
+
+pub fn Stroke.new(crayon: Crayon, start: Vector) -> Stroke {
+  Stroke { crayon, points: [on_pad(start)] }
+}
+
+fn on_pad(point: Vector) -> (Across, Down) {
+  (
+    point.x.round().to_int_clamped(-half_width, half_width),
+    point.y.round().to_int_clamped(-half_height, half_height),
+  )
+}
+
+fn vector_of(point: (Across, Down)) -> Vector { vector(F64(point.0), F64(point.1)) }
+
+// `room` is how many points the stroke may have in all.
+pub fn Stroke.extend_to(edit self, point: Vector, room: Int) {
+  next = on_pad(point)
+  step = vector_of(next) - vector_of(@points[@points.size - 1])
+  if step.length() >= spacing and @points.size < room { @points.push(next) }
+}
+
+fn Stroke.track(self) -> List<Vector> { @points.map(vector_of) }
+
+pub fn Stroke.parts(self) -> List<Part> { crayon_marks(@track(), @crayon) }
+
+pub fn Doodle.room_left(self) -> Int { most_points - @strokes.sum(stroke => stroke.points.size) }
+
+// A stroke that comes back to near its start is a filled shape, and any other is a thick line.
+fn crayon_marks(track: [Vector], crayon: Crayon) -> List<Part> {
+  span = Bounds.of(track).size().max_abs_component()
+  gap = (track[track.size - 1] - track[0]).length()
+  path = smooth_path(track)
+  if span >= 14.0 and gap <= span * 0.35 { return [shape("{path} Z", crayon.color)] }
+  if crayon == :black { return [line(path, ink, 9.0)] }
+  [line(path, ink, 24.0), line(path, crayon.color, 15.0)]
+}
+
+// Each point is the handle of a curve that ends halfway to the next.
+fn smooth_path(track: [Vector]) -> Text {
+  var path = "M {pair(track[0])}"
+  for i in 2..track.size {
+    path.add(" Q {pair(track[i - 1])} {pair(track[i - 1].mix(track[i], 0.5))}")
+  }
+
+  path + " L {pair(track[track.size - 1])}"
+}
+
+fn pair(point: Vector) -> Text { "{point.x.to_fixed(1)} {point.y.to_fixed(1)}" }
+
+data Bounds { low: Vector, high: Vector }
+
+fn Bounds.of(points: [Vector]) -> Bounds {
+  first = points.first() else Vector.zero()
+  var bounds = Bounds { low: first, high: first }
+  for point in points {
+    bounds = Bounds { low: bounds.low.min(point), high: bounds.high.max(point) }
+  }
+
+  bounds
+}
+
+fn Bounds.size(self) -> Vector { @high - @low }
+
+fn Bounds.middle(self) -> Vector { @low.mix(@high, 0.5) }
+
+// The strokes as they hang, centered on the figure's middle and scaled to fit.
+fn Doodle.hung_tracks(self) -> List<List<Vector>> {
+  bounds = Bounds.of(@strokes.flat_map(stroke => stroke.track()))
+  size = bounds.size().max(hung_size / largest_scale)
+  scale = min(hung_size.x / size.x, hung_size.y / size.y)
+  @strokes.map(stroke => stroke.track().map(point => (point - bounds.middle()) * scale))
+}
+
+// Even a flat doodle's hook is well above its middle, or it wouldn't hang upright.
+pub fn Doodle.hook(self) -> Vector {
+  vector(0.0, min(Bounds.of(@hung_tracks().flat_map(track => track)).low.y, -70.0))
+}
+
+// A little above the middle of the largest stroke.
+pub fn Doodle.brow(self) -> Vector {
+  largest = @hung_tracks().map(track => Bounds.of(track)).max_by(it => it.size().x * it.size().y)
+    else return Vector.zero()
+  largest.middle() - vector(0.0, largest.size().y * 0.12)
+}
+
+// There may be nothing drawn at the hook, so a thread goes from it to each side of the doodle.
+pub fn Doodle.hung_parts(self) -> List<Part> {
+  (tracks, hook) = (@hung_tracks(), @hook())
+  points = tracks.flat_map(track => track)
+  var parts = List<Part>()
+  for side in [-1.0, 1.0] {
+    nearest =
+      points.filter(it => it.x * side >= 0.0).min_by(it => (it - hook).length()) else continue
+    parts.push(line("M {pair(hook)} L {pair(nearest)}", "#cfe0ee", 3.0))
+  }
+
+  for i, track in tracks { parts.append(crayon_marks(track, @strokes[i].crayon)) }
+  parts
+}

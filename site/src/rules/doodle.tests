@@ -1,0 +1,45 @@
+import json
+import ./drawing { Silhouette }
+import ./face { Face }
+import ./sticking { plan_anywhere }
+
+fn stroke_through(points: [(Int, Int)]) -> Stroke {
+  var stroke = Stroke(:red, vector(F64(points[0].0), F64(points[0].1)))
+  for (x, y) in points { stroke.extend_to(vector(F64(x), F64(y)), most_points) }
+  stroke
+}
+
+test "a loop is filled, even if it doesn't quite close, and an arc isn't" {
+  closed = stroke_through([(0, 0), (100, 0), (100, 100), (0, 100), (0, 20)])
+  expect closed.parts().map(part => part.fill) == ["#f2635f"]
+  open = stroke_through([(0, 0), (100, 0), (100, 100), (0, 100)])
+  expect open.parts().all(part => part.fill == "none")
+}
+
+test "a stroke stays on the pad, skips a tremble, and stops when its crayon runs out" {
+  var stroke = stroke_through([(0, 0), (2, 2), (900, -900)])
+  expect stroke.points == [(0, 0), (280, -210)]
+  stroke.extend_to(vector(50.0, 50.0), 2)
+  expect stroke.points.size == 2 and Doodle { strokes: [stroke] }.room_left() == 2498
+}
+
+test "a doodle in a corner is centered and enlarged when it's hung" {
+  doodle = Doodle { strokes: [stroke_through([(30, 100), (280, 200)])] }
+  expect doodle.hung_tracks() == [[vector(-250.0, -100.0), vector(250.0, 100.0)]]
+  expect doodle.hook() == vector(0.0, -100.0)
+}
+
+test "any doodle, even a dot, is tied to its hook and takes an eye" (
+  start: (i8, i8),
+  rest: List<(i8, i8)>,
+) {
+  doodle = Doodle { strokes: [stroke_through(([start] + rest).map(((x, y)) => (Int(x), Int(y))))] }
+  silhouette = Silhouette.of(doodle.hung_parts())
+  expect silhouette.covers(doodle.hook())
+  expect plan_anywhere(Face(), silhouette, doodle.brow(), 40) is :stick(_)
+}
+
+test "a saved stroke is refused if it has no points" {
+  expect json.try_decode<Stroke>(`{"crayon":"red","points":[[1,2]]}`) is not none
+  expect json.try_decode<Stroke>(`{"crayon":"red","points":[]}`) is none
+}
