@@ -1,15 +1,29 @@
 // The figures to choose from.
+import icons { Icon }
 import ../rules/figure { Creature, Figure }
 import ../stage
 import ../workshop
 import ./picture { Drawing }
+import ./sketch_pad { SketchPad }
 
 pub view Shelf() {
+  var is_drawing = false
+
   <section class="panel">
     <h2>"Pick something"</h2>
     <div class="shelf">
       for creature in Creature.all { <Choice figure={:creature(creature)}/> }
     </div>
+    <button on.click={@is_drawing = true}><Icon name={icons.pencil}/>"Draw your own"</button>
+    if @is_drawing {
+      <SketchPad
+        on.hang={
+          workshop.choose(:doodle(value))
+          @is_drawing = false
+        }
+        on.close={@is_drawing = false}
+      />
+    }
   </section>
 }
 

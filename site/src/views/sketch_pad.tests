@@ -1,0 +1,87 @@
+import json
+import test_tabs { BrowserTab, css, open_tab, wait }
+import ../helpers { stage, tap_at }
+import ../rules/doodle { most_points }
+
+with test_tabs
+
+fn open_pad() -> BrowserTab {
+  tab = open_tab("/")
+  tab.click("Draw your own")
+  tab
+}
+
+fn draw(tab: BrowserTab, points: [(F64, F64)]) {
+  for i, (x, y) in points {
+    tab.point_at(css("#pad"), x, y)
+    if i == 0 { tab.pointer_down() }
+  }
+
+  tab.pointer_up()
+}
+
+const box = [(-100.0, -70.0), (100.0, -70.0), (100.0, 70.0), (-100.0, 70.0), (-100.0, -60.0)]
+
+fn stroke_count(tab: BrowserTab) -> Int { tab.count(css("#pad .drawing")) }
+
+test "a doodle is drawn, hung, given eyes and shaken into the album" {
+  tab = open_pad()
+  expect tab.is_disabled("Hang it up")
+  tab.click("Green")
+  draw(tab, box)
+  path = tab.attribute(css("#pad path"), "d") else ""
+  expect path.starts_with("M -100.0 -70.0 Q 100.0 -70.0 ")
+
+  tab.click("Hang it up")
+  expect tab.name_of(stage()) == "Your doodle on a spring, with 0 eyes"
+  expect tab.count(css(`#stage path[fill="#7fd97a"]`)) == 1
+
+  tap_at(tab, 300.0, 340.0)
+  tap_at(tab, 440.0, 340.0)
+  tab.click("Shake")
+  wait(2s)
+  tab.reload()
+  expect tab.name_of(stage()) == "Your doodle on a spring, with 2 eyes"
+  expect tab.count(css(`.cards path[fill="#7fd97a"]`)) >= 2
+}
+
+test "Undo takes back a stroke or a Clear, and closing the pad keeps the drawing" {
+  tab = open_pad()
+  draw(tab, box)
+  draw(tab, [(0.0, 0.0)])
+  tab.click("Clear")
+  expect stroke_count(tab) == 0
+  tab.click(css("dialog button", text: "Undo"))
+  expect stroke_count(tab) == 2
+  tab.click(css("dialog button", text: "Undo"))
+
+  tab.press("escape")
+  expect tab.name_of(stage()) == "Barreleye on a spring, with 2 eyes"
+  tab.click("Draw your own")
+  expect stroke_count(tab) == 1
+}
+
+test "a stroke that runs off the pad stops at its edge, and doesn't close it" {
+  tab = open_pad()
+  draw(tab, [(0.0, 0.0), (480.0, 0.0)])
+  expect tab.attribute(css("#pad path:first-child"), "d") == "M 0.0 0.0 L 280.0 0.0"
+}
+
+test "a second finger doesn't scribble, and an interrupted stroke is kept" {
+  tab = open_pad()
+  tab.finger_down(css("#pad"), -100.0, 0.0)
+  tab.finger_down(css("#pad"), 0.0, 150.0, finger: 2)
+  tab.finger_move(css("#pad"), 200.0, 150.0, finger: 2)
+  tab.finger_up(finger: 2)
+  tab.cancel_touch()
+  expect stroke_count(tab) == 1 and tab.is_enabled("Hang it up")
+  expect tab.attribute(css("#pad path:first-child"), "d") == "M -100.0 0.0 L -100.0 0.0"
+}
+
+test "the pad says when the crayons have run out, and takes no more" {
+  tab = open_pad()
+  points = json.encode(List.filled_by(most_points, i => (i % 200, i / 20)))
+  tab.store(:local, "sketch", `{"strokes":[{"crayon":"red","points":` + points + "}]}")
+  draw(tab, box)
+  expect stroke_count(tab) == 1 and tab.has_text(css("dialog"), "The crayons have run out.")
+}
