@@ -92,6 +92,12 @@ body {
   padding: 0 0.75rem;
 }
 
+.sound {
+  position: absolute;
+  top: 0.75rem;
+  left: 0.75rem;
+}
+
 .hint {
   position: relative;
   margin: 0;

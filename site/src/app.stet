@@ -1,20 +1,30 @@
 import widgets/dialog
 import widgets/toasts
 import ./camera
+import ./rattle
+import ./speaker { Speaker, WebAudio }
 import ./views/album_page { AlbumPage, LatestCatch }
 import ./views/shelf { Shelf }
-import ./views/tank { Hint, Mood, MotionButtons, Scene }
+import ./views/tank { Hint, Mood, MotionButtons, Scene, SoundButton }
 import ./views/tools { EyeTools }
+
+with Speaker = WebAudio {}
 
 claim before camera.empty_album() { dialog.confirm returned true }
 
 view Page() {
-  <main class="app dark">
+  <main
+    class="app dark"
+    on.pointerdown={rattle.wake()}
+    on.pointerup={rattle.wake()}
+    on.keydown={rattle.wake()}
+  >
     <header class="masthead">
       <h1>"Googly Eyes on Everything"</h1>
     </header>
     <section class="tank" aria-label="The toy">
       <div class="water"><Scene/></div>
+      <SoundButton/>
       <LatestCatch/>
       <Mood/>
       <MotionButtons/>

@@ -1,7 +1,8 @@
 import test_tabs { css, open_tab, wait }
-import ./helpers { distance_from_home, numbers_in, open_still, pose_of, pupils_in, stage }
+import ./helpers { Silence, distance_from_home, numbers_in, open_still, pose_of, pupils_in, stage }
+import ./speaker { Speaker }
 
-with test_tabs
+with test_tabs, Speaker = Silence {}
 
 test "the page opens on a barreleye, whose two pupils settle at the bottom" {
   tab = open_still()

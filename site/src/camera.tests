@@ -1,9 +1,10 @@
 import json
 import test_tabs { BrowserTab, becomes_true, css, open_blank_tab, open_tab, wait }
-import ./helpers { open_still, open_with_album, pupils_in }
+import ./helpers { Silence, open_still, open_with_album, pupils_in }
 import ./rules/poses { snapshot_of }
+import ./speaker { Speaker }
 
-with test_tabs
+with test_tabs, Speaker = Silence {}
 
 // The album's cards that have been caught, as in "Boredom" => 99.
 fn album_of(tab: BrowserTab) -> Map<Text, Int> {

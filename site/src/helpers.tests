@@ -2,6 +2,15 @@
 import json
 import test_tabs { BrowserTab, css, open_blank_tab, open_tab, wait }
 import ./rules/design { Design }
+import ./speaker { Speaker }
+
+// Real sound would move every test to Chromium, which is slower than the simulated browser.
+pub data Silence {}
+
+pub Silence is Speaker {
+  fn wake(self) {}
+  fn tick(self, _frequency: F64, _volume: F64) {}
+}
 
 pub fn stage() -> Text { css("#stage") }
 

@@ -1,6 +1,7 @@
 // What hangs on the spring, and how it's moving.
 import storage
 import ./camera
+import ./rattle
 import ./rules/body { Body, Grip, home }
 import ./rules/design { Design, first_design }
 import ./rules/figure { Figure }
@@ -55,7 +56,7 @@ task animate {
 fn advance(seconds: F64) {
   grip = next_grip(seconds)
   if grip is none { @hand = :nobody }
-  @toy.advance(seconds, grip)
+  rattle.play(@toy.advance(seconds, grip))
   camera.look_at(design())
 }
 

@@ -1,7 +1,8 @@
 import test_tabs { css, open_tab, wait }
-import ./helpers { numbers_in, open_still, sockets_in, stage, tap_at }
+import ./helpers { Silence, numbers_in, open_still, sockets_in, stage, tap_at }
+import ./speaker { Speaker }
 
-with test_tabs
+with test_tabs, Speaker = Silence {}
 
 test "a tap sticks on an eye of the chosen size, where the ring showed it" {
   tab = open_still()

@@ -1,9 +1,10 @@
 import json
 import test_tabs { BrowserTab, css, open_tab, wait }
-import ../helpers { stage, tap_at }
+import ../helpers { Silence, stage, tap_at }
 import ../rules/doodle { most_points }
+import ../speaker { Speaker }
 
-with test_tabs
+with test_tabs, Speaker = Silence {}
 
 fn open_pad() -> BrowserTab {
   tab = open_tab("/")

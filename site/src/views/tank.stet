@@ -1,5 +1,6 @@
 // The water that the figure hangs in, and the buttons that set it moving.
 import icons { Icon }
+import ../rattle
 import ../rules/body { stage_size }
 import ../rules/drawing { ink }
 import ../rules/expression { read_eyes }
@@ -105,4 +106,15 @@ pub view MotionButtons() {
       <Icon name={icons.snail}/>"Slow-mo"
     </button>
   </div>
+}
+
+pub view SoundButton() {
+  <button
+    class="icon sound"
+    aria-label="Sound"
+    aria-pressed={rattle.is_on}
+    on.click={rattle.toggle()}
+  >
+    <Icon name={if rattle.is_on { icons.volume_2 } else { icons.volume_x }}/>
+  </button>
 }
