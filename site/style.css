@@ -209,6 +209,13 @@ body {
   flex-basis: 100%;
 }
 
+.keys {
+  padding: 0 0.875rem;
+  border: 0;
+  color: #9fbdd6;
+  font-size: 0.8125rem;
+}
+
 /* The album. */
 
 .album {

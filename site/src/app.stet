@@ -4,6 +4,7 @@ import ./camera
 import ./rattle
 import ./speaker { Speaker, WebAudio }
 import ./views/album_page { AlbumPage, LatestCatch }
+import ./views/keys { KeyList }
 import ./views/shelf { Shelf }
 import ./views/tank { Hint, Mood, MotionButtons, Scene, SoundButton }
 import ./views/tools { EyeTools }
@@ -17,7 +18,10 @@ view Page() {
     class="app dark"
     on.pointerdown={rattle.wake()}
     on.pointerup={rattle.wake()}
-    on.keydown={rattle.wake()}
+    on.keydown={
+      rattle.wake()
+      keys.press(event)
+    }
   >
     <header class="masthead">
       <h1>"Googly Eyes on Everything"</h1>
@@ -30,7 +34,7 @@ view Page() {
       <MotionButtons/>
       <Hint/>
     </section>
-    <div class="tools"><Shelf/><EyeTools/></div>
+    <div class="tools"><Shelf/><EyeTools/><KeyList/></div>
     <AlbumPage/>
     <dialog.ConfirmDialog/>
     <toasts.ToastList/>

@@ -87,3 +87,21 @@ test "Twirl spins it, and at a quarter of the speed in slow motion" {
   degrees = pose_of(tab).degrees.abs()
   expect if is_slow { 20.0 < degrees < 35.0 } else { 80.0 < degrees < 140.0 }
 }
+
+test "it can all be done from the keyboard, but not from inside a dialog" {
+  tab = open_still()
+  tab.press("e")
+  expect tab.count(css("#stage .eye")) == 3
+  tab.press("ctrl+z")
+  expect tab.count(css("#stage .eye")) == 2
+
+  tab.press(each("s", "t"))
+  wait(200ms)
+  expect pose_of(tab).degrees.abs() > 1.0
+  tab.press("m")
+  expect tab.attribute("Slow-mo", "aria-pressed") == "true"
+
+  tab.click("Draw your own")
+  tab.press("e")
+  expect tab.count(css("#stage .eye")) == 2
+}

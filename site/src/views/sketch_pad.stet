@@ -3,6 +3,7 @@ import icons { Icon }
 import storage
 import extra/undo
 import widgets/dialog
+import widgets/shortcuts
 import ../rules/doodle { Crayon, Doodle, Stroke, half_height, half_width }
 import ../rules/plane { Vector, vector }
 import ./picture { Drawing }
@@ -51,7 +52,12 @@ pub view SketchPad(on.hang: Doodle, on.close) {
     if @history.undo(edit earlier) { @sketch.set(earlier) }
   }
 
-  <dialog.Dialog class="sketch-pad" aria-label="Draw your own" on.close={on.close()}>
+  <dialog.Dialog
+    class="sketch-pad"
+    aria-label="Draw your own"
+    on.close={on.close()}
+    on.keydown={if shortcuts.keys_of(event) == "mod+z" { undo_change() }}
+  >
     <h2>"Draw anything"</h2>
     <p role="status">
       if @doodle.room_left() <= 0 {

@@ -54,7 +54,7 @@ test "Undo takes back a stroke or a Clear, and closing the pad keeps the drawing
   expect stroke_count(tab) == 0
   tab.click(css("dialog button", text: "Undo"))
   expect stroke_count(tab) == 2
-  tab.click(css("dialog button", text: "Undo"))
+  tab.press("ctrl+z")
 
   tab.press("escape")
   expect tab.name_of(stage()) == "Barreleye on a spring, with 2 eyes"
