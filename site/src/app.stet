@@ -1,6 +1,8 @@
+import site
 import widgets/dialog
 import widgets/toasts
 import ./camera
+import ./phone { Accelerometer, DeviceMotion }
 import ./rattle
 import ./speaker { Speaker, WebAudio }
 import ./views/album_page { AlbumPage, LatestCatch }
@@ -9,7 +11,9 @@ import ./views/shelf { Shelf }
 import ./views/tank { Hint, Mood, MotionButtons, Scene, SoundButton }
 import ./views/tools { EyeTools }
 
-with Speaker = WebAudio {}
+const config = site.Config { permissions: [:feature(:accelerometer), :feature(:gyroscope)] }
+
+with Speaker = WebAudio {}, Accelerometer = DeviceMotion {}
 
 claim before camera.empty_album() { dialog.confirm returned true }
 

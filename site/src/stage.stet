@@ -93,4 +93,6 @@ pub fn twirl() {
   @toy.body.twirl()
 }
 
+pub fn knock(velocity: Vector) { @toy.body.velocity += velocity }
+
 pub fn toggle_slow() { @is_slow = not @is_slow }

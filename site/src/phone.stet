@@ -1,0 +1,38 @@
+// Shaking a phone shakes the toy. The sensor is behind a port, so that a test can do the shaking.
+import browser
+import ./rules/plane { Vector, vector }
+import ./stage
+
+// The phone's acceleration to its right and its top, in meters a second squared.
+pub data Jolt { rightward: F64, upward: F64 }
+
+pub port Accelerometer {
+  next_jolt() within forever -> Jolt
+}
+
+pub data DeviceMotion {}
+
+pub DeviceMotion is Accelerometer {
+  fn next_jolt(self) -> Accelerometer.next_jolt {
+    felt = (await window.next_devicemotion()).acceleration
+    :ok(Jolt { rightward: felt?.x else 0.0, upward: felt?.y else 0.0 })
+  }
+}
+
+// Anything gentler than this is only the phone being held.
+const steady_hand = 3.0
+
+// The speed that each reading gives the toy, for each unit of acceleration. There are about 60
+// readings a second.
+const kick = 25.0
+
+task feel_jolts {
+  if not Window.matches_media("(pointer: coarse)") { return }
+  loop {
+    :ok(jolt) = await Accelerometer.next_jolt() else return
+
+    // The toy is left behind, so on the screen it goes the other way.
+    lurch = vector(-jolt.rightward, jolt.upward)
+    if lurch.length() > steady_hand { stage.knock(lurch * kick) }
+  }
+}
