@@ -30,8 +30,43 @@ body {
   background: var(--abyss);
 }
 
+button:not(.primary, .danger, .plain, .ghost) {
+  background: #1b4268;
+}
+
+button:not(.primary, .danger, .plain, .ghost):enabled:hover {
+  background: #255683;
+}
+
 .masthead {
   grid-area: masthead;
+}
+
+.masthead h1 {
+  margin: 0;
+  font-weight: 800;
+  line-height: 1.1;
+}
+
+.googly {
+  display: block;
+  color: var(--sun);
+  font-size: 3.25rem;
+  letter-spacing: -0.02em;
+  white-space: nowrap;
+}
+
+.googly svg {
+  display: inline-block;
+  width: auto;
+  height: 0.74em;
+  margin-bottom: -0.06em;
+  vertical-align: baseline;
+}
+
+.masthead .rest {
+  font-size: 1.3125rem;
+  white-space: nowrap;
 }
 
 /* The tank. */
@@ -48,6 +83,47 @@ body {
     radial-gradient(90% 55% at 50% -8%, #3fb6c9aa, transparent),
     linear-gradient(#0f5f80, #0b3a60 50%, #081f3f);
   user-select: none;
+}
+
+.scenery {
+  position: absolute;
+  inset: 0;
+  z-index: -1;
+}
+
+.scenery > * {
+  position: absolute;
+}
+
+.shafts {
+  width: 100%;
+  height: 100%;
+  fill: #c4f4ff14;
+  mask-image: linear-gradient(black, transparent 75%);
+}
+
+.speck {
+  aspect-ratio: 1;
+  border-radius: 50%;
+  background: #c4f4ff;
+  opacity: 0.25;
+}
+
+.floor {
+  bottom: 0;
+  width: 100%;
+  height: 17rem;
+}
+
+.weed {
+  fill: none;
+  stroke: #0c4460;
+  stroke-width: 13;
+  stroke-linecap: round;
+}
+
+.rock {
+  fill: #091d36;
 }
 
 /* The stage is the largest square that fits, and the figure may swing out past its edges. */
@@ -90,6 +166,16 @@ body {
   justify-content: center;
   gap: 0.5rem;
   padding: 0 0.75rem;
+}
+
+.controls button {
+  min-height: 2.625rem;
+  font-size: 1rem;
+}
+
+.app .controls button[aria-pressed="true"] {
+  background: #bfeaf5;
+  color: var(--ink);
 }
 
 .sound {
@@ -143,7 +229,7 @@ body {
   background: var(--panel);
 }
 
-.panel h2 {
+.panel > h2 {
   display: flex;
   align-items: baseline;
   justify-content: space-between;
@@ -151,7 +237,7 @@ body {
   font-size: 1rem;
 }
 
-.panel h2 small {
+.panel > h2 small {
   color: #9fbdd6;
   font-weight: 400;
   font-variant-numeric: tabular-nums;
@@ -339,6 +425,16 @@ button.photo:hover {
   .latest .photo {
     animation: snap 0.25s ease-out;
   }
+
+  .speck {
+    animation: sink 16s linear infinite;
+  }
+}
+
+@keyframes sink {
+  from { opacity: 0 }
+  50% { opacity: 0.4 }
+  to { opacity: 0; translate: 14px 130px }
 }
 
 @keyframes snap {
@@ -367,10 +463,6 @@ dialog.close-up {
 
 .close-up > .pose {
   width: 12rem;
-}
-
-.close-up h2 {
-  justify-content: center;
 }
 
 .close-up footer {
@@ -416,4 +508,82 @@ dialog.sketch-pad {
 
 .crayons button[aria-pressed="true"] {
   box-shadow: 0 0 0 3px var(--panel), 0 0 0 5px white;
+}
+
+/* On a tablet the album goes below, and on a phone everything is in one column. */
+
+@media (width < 68rem) {
+  .app {
+    grid-template: "masthead tank" auto "tools tank" 1fr "album album" auto / 15.5rem minmax(0, 1fr);
+    height: auto;
+    min-height: 100dvh;
+  }
+
+  .tank {
+    height: clamp(20rem, 100dvh - 2.5rem, 44rem);
+  }
+
+  .cards {
+    grid-template-columns: repeat(6, minmax(0, 1fr));
+  }
+}
+
+@media (width < 44rem) {
+  .app {
+    grid-template: "masthead" "tank" "tools" "album" / minmax(0, 1fr);
+    gap: 0.75rem;
+    padding: 0.75rem;
+  }
+
+  .googly {
+    display: inline;
+    font-size: 2rem;
+  }
+
+  .masthead .rest {
+    font-size: 1.125rem;
+  }
+
+  .tank {
+    height: auto;
+  }
+
+  .water {
+    aspect-ratio: 1;
+  }
+
+  .latest {
+    top: 0.875rem;
+    right: 0.75rem;
+    width: 5.75rem;
+  }
+
+  .latest .name {
+    padding-block: 0.25rem;
+    font-size: 0.625rem;
+    line-height: 1.2;
+    white-space: normal;
+  }
+
+  .shelf {
+    grid-template-columns: repeat(6, minmax(0, 1fr));
+    gap: 0;
+  }
+
+  .shelf button {
+    font-size: 0.625rem;
+  }
+
+  .sketch-pad footer .primary {
+    flex-basis: 100%;
+  }
+
+  .controls button {
+    padding-inline: 0.625rem;
+    font-size: 0.875rem;
+  }
+
+  .cards {
+    grid-template-columns: repeat(3, minmax(0, 1fr));
+  }
 }

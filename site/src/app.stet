@@ -7,6 +7,8 @@ import ./rattle
 import ./speaker { Speaker, WebAudio }
 import ./views/album_page { AlbumPage, LatestCatch }
 import ./views/keys { KeyList }
+import ./views/masthead { Masthead }
+import ./views/scenery { Scenery }
 import ./views/shelf { Shelf }
 import ./views/tank { Hint, Mood, MotionButtons, Scene, SoundButton }
 import ./views/tools { EyeTools }
@@ -27,10 +29,9 @@ view Page() {
       keys.press(event)
     }
   >
-    <header class="masthead">
-      <h1>"Googly Eyes on Everything"</h1>
-    </header>
+    <Masthead/>
     <section class="tank" aria-label="The toy">
+      <Scenery/>
       <div class="water"><Scene/></div>
       <SoundButton/>
       <LatestCatch/>

@@ -105,3 +105,16 @@ test "it can all be done from the keyboard, but not from inside a dialog" {
   tab.press("e")
   expect tab.count(css("#stage .eye")) == 2
 }
+
+test "the page fits a phone, a tablet and a laptop" {
+  tab = open_tab("/")
+  (width, height) = each((340, 700), (800, 1000), (1100, 640))
+  tab.resize(width, height)
+  expect not tab.overflows_horizontally(css("html"))
+
+  // A pointer's position is scaled by the stage's width, so the stage has to be square.
+  box = tab.bounding_box(stage())
+  expect box.width > 300.0 and box.width.is_near(box.height, 1.0)
+  shake = tab.bounding_box("Shake")
+  expect shake.y + shake.height < F64(height)
+}
