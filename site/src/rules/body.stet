@@ -21,6 +21,10 @@ const spin_drag = 1.3
 const top_speed = 4500.0
 const top_spin = 24.0
 
+// A figure that's swinging free bounces when its middle is this near the stage's edge.
+const glass_margin = 150.0
+const glass_bounce = 0.55
+
 pub data Body {
   position: Vector = home,
   velocity: Vector = vector(0.0, 0.0),
@@ -43,7 +47,12 @@ pub fn Body.velocity_at(self, point: Vector) -> Vector {
 // Moves on by a moment. The spring is tied to `hook`, a spot that's straight above the middle.
 pub fn Body.advance(edit self, seconds: F64, hook: Vector, grip: Grip?) {
   @pull(hook, spring_force(@point_at(hook), hook), seconds)
-  if grip is some(hand) { @pull(hand.spot, @hand_force(hand), seconds) }
+  if grip is some(hand) {
+    @pull(hand.spot, @hand_force(hand), seconds)
+  } else {
+    @bounce_off_glass()
+  }
+
   @velocity.y += gravity * seconds
 
   @velocity = limited(@velocity * (1.0 - drag * seconds), top_speed)
@@ -58,6 +67,21 @@ pub fn Body.twirl(edit self) { @spin = top_spin.copysign(@spin) }
 fn Body.pull(edit self, spot: Vector, force: Vector, seconds: F64) {
   @velocity += force * seconds
   @spin += turned(spot, @angle).cross(force) / inertia * seconds
+}
+
+// Without the tank's glass, a good throw would take the eyes out of sight.
+fn Body.bounce_off_glass(edit self) {
+  @velocity = vector(rebound(@position.x, @velocity.x), rebound(@position.y, @velocity.y))
+}
+
+fn rebound(position: F64, speed: F64) -> F64 {
+  is_leaving = if speed < 0.0 {
+    position < glass_margin
+  } else {
+    position > stage_size - glass_margin
+  }
+
+  if is_leaving { -speed * glass_bounce } else { speed }
 }
 
 // The spring is cut to suit the hook, so that every figure comes to rest at `home`.

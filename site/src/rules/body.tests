@@ -41,3 +41,15 @@ test "no pull takes it far from the stage" (across: i16, down: i16, spot_x: i8, 
   body = after(1, Body {}, Grip { spot, target: vector(F64(across), F64(down)) })
   expect (body.position - home).length() < stage_size + 100.0
 }
+
+test "a throw bounces off the glass, and stays in sight" (across: i16, down: i16) {
+  var body = Body { velocity: vector(F64(across), F64(down)) }
+  for _ in 0..960 {
+    body.advance(moment, hook, none)
+    expect 130.0 < body.position.x < 590.0 and 130.0 < body.position.y < 590.0
+  }
+}
+
+test "let go outside the glass, it still comes home" {
+  expect after(15, Body { position: vector(each(0.0, 720.0), each(0.0, 720.0)) }).is_at_rest()
+}
