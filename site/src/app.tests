@@ -118,3 +118,8 @@ test "the page fits a phone, a tablet and a laptop" {
   shake = tab.bounding_box("Shake")
   expect shake.y + shake.height < F64(height)
 }
+
+test "random clicks, keys and reloads break nothing" {
+  set_time_limit(120s)
+  open_tab("/").run_random_steps(40)
+}

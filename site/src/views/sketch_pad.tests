@@ -86,3 +86,23 @@ test "the pad says when the crayons have run out, and takes no more" {
   draw(tab, box)
   expect stroke_count(tab) == 1 and tab.has_text(css("dialog"), "The crayons have run out.")
 }
+
+test "the largest doodle, with every eye on it, is shaken into an album that fits in storage" {
+  set_time_limit(120s)
+  spiral = List.filled_by(most_points, i => {
+    (angle, radius) = (F64(i) * 0.04, 200.0 - F64(i) * 0.01)
+    ((angle.cos() * radius).to_int_clamped(), (angle.sin() * radius).to_int_clamped())
+  })
+
+  tab = open_pad()
+  tab.store(:local, "sketch", `{"strokes":[{"crayon":"red","points":` + json.encode(spiral) + "}]}")
+  tab.click("Hang it up")
+  tab.type("Size of the next eye", "20")
+  for _ in 0..30 { tab.click("Add an eye") }
+  tab.click("Shake")
+  wait(6s)
+  expect tab.count(css("#stage .pupil")) == 30
+
+  // A browser has about 5 MB, and the album may need twelve snapshots like this design.
+  expect 20_000 < (tab.stored(:local, "design") else "").size < 50_000
+}
