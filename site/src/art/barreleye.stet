@@ -45,7 +45,7 @@ pub const parts: List<Part> = [
   // The nostrils that everyone takes for eyes, the small sad mouth, the gill and the near fin.
   patch(oval(-222, 46, 7, 6), ink),
   patch(oval(-192, 53, 8, 7), ink),
-  line("M -236 76 Q -214 66 -192 86", ink, 5.0),
+  line("M -226 74 Q -204 68 -184 88", ink, 5.0),
   line("M -66 36 Q -44 70 -72 104", ink, 4.0, opacity: 0.6),
   shape("M -24 62 C 30 62 100 110 112 176 C 50 184 -14 136 -24 62 Z", fin),
   line("M -4 80 L 84 152 M -6 94 L 48 156", fin_ray, 4.0),
