@@ -1,6 +1,6 @@
 import json
 import test_tabs { BrowserTab, becomes_true, css, open_blank_tab, open_tab, wait }
-import ./helpers { Silence, open_still, open_with_album, pupils_in }
+import ./helpers { Silence, numbers_in, open_still, open_with_album, pupils_in, tap_at }
 import ./rules/poses { snapshot_of }
 import ./speaker { Speaker }
 
@@ -157,4 +157,24 @@ test "a card that's missing shows the pose to aim for, and has nothing to save" 
 
   tab.press("escape")
   expect tab.count(css("dialog")) == 0
+}
+
+test "a snapshot is framed round its eyes" {
+  tab = open_with_album([snapshot_of([(0, 0), (0, 0)])])
+
+  // The eyes reach from -340 to -160, and there's a margin of 50.
+  expect numbers_in(tab, ".cards .shock svg", "viewBox") == [-390.0, -124.0, 280.0, 280.0]
+}
+
+test "peeling off the weaker eye of a still face catches a better example at once" {
+  tab = open_blank_tab()
+  design = snapshot_of([(0, 100), (5, 100), (2, 100)])
+  tab.store(:local, "design", json.encode(design))
+  tab.store(:local, "album", json.encode([design]))
+  tab.visit("/")
+  expect album_of(tab).get("Boredom") == 95
+
+  tap_at(tab, 160.0, 410.0)
+  expect album_of(tab).get("Boredom") == 98
+  expect tab.texts(css(".latest span")) == ["Better!", "Boredom 98%"]
 }

@@ -73,6 +73,7 @@ test "another creature comes bare, and Undo brings back the last one with its ey
   tab.click("Blobfish")
   expect tab.name_of(stage()) == "Blobfish on a spring, with 0 eyes"
   expect tab.texts(css(`.shelf [aria-pressed="true"]`)) == ["Blobfish"]
+  expect numbers_in(tab, "#stage .figure > circle", "cy") == [-146.0]
   tab.click("Undo")
   expect tab.name_of(stage()) == "Barreleye on a spring, with 2 eyes"
 }
