@@ -1,14 +1,14 @@
 // Watches the face in every frame, and keeps the album.
 import storage
 import widgets/dialog
-import ./rules/album { Album }
+import ./rules/album { Album, read_snapshots }
 import ./rules/design { Design }
 import ./rules/expression { Expression, read_eyes }
 
 // A snapshot that has just gone into the album, as the first of its kind or as a better one.
 pub data Catch { expression: Expression, is_first: Bool }
 
-live saved = storage.slot("album", List<Design>())
+live saved = storage.slot("album", List<Design>(), from_text: read_snapshots)
 pub live album = Album.of(@saved.value)
 pub var latest: Catch? = none
 

@@ -126,6 +126,34 @@ test "saved data that's damaged doesn't stop the toy" {
   expect tab.count(css("#stage .eye")) == 2 and album_of(tab).keys() == ["Boredom"]
 }
 
+test "a snapshot that can't be read doesn't take the good ones with it" {
+  (sound, spoiled) =
+    each((`"toast"`, `"kraken"`), (`"place":{"x":0`, `"place":{"x":9`), (`"x":-200`, `"x":-299`))
+  bad = json.encode(snapshot_of([(0, 0), (0, 0)])).replace(sound, spoiled)
+  focus = json.encode(snapshot_of([(100, 0), (-100, 0)]))
+  guilt = json.encode(snapshot_of([(-71, 61)]))
+  text = "[{focus},{bad},{guilt}]"
+  tab = open_blank_tab()
+  tab.store(:local, "album", text)
+  tab.visit("/")
+  expect album_of(tab).keys() == ["Guilt", "Focus"] and album_of(tab).values() == [90, 100]
+
+  // The free Boredom is saved beside them, and the text that had the bad one is put aside.
+  wait(3s)
+  tab.reload()
+  expect album_of(tab).keys() == ["Boredom", "Guilt", "Focus"] and album_of(tab).get("Focus") == 100
+  expect tab.stored(:local, "album.replaced") == text
+}
+
+test "an album that can't be read at all is put aside before a new one is saved" {
+  cut_short = json.encode([snapshot_of([(100, 0), (-100, 0)])]).first_bytes(60)
+  tab = open_blank_tab()
+  tab.store(:local, "album", cut_short)
+  tab.visit("/")
+  wait(3s)
+  expect album_of(tab).keys() == ["Boredom"] and tab.stored(:local, "album.unread") == cut_short
+}
+
 test "with no room to save, the album still fills for this visit" {
   tab = open_still()
   tab.set_storage_full(true)

@@ -1,4 +1,5 @@
 // The strongest example of each expression that has been seen.
+import json { RawJson }
 import ./design { Design }
 import ./expression { Expression, Reading, Strength, read_eyes }
 
@@ -56,4 +57,12 @@ pub fn Album.offer(edit self, snapshot: Design) {
   if @wants(reading) {
     @entries[reading.expression] = Entry { snapshot, strength: reading.strength }
   }
+}
+
+// Reads a saved album. If a snapshot is damaged, or of a figure that this version doesn't know,
+// the others are read without it.
+pub fn read_snapshots(text: Str) -> List<Design>? {
+  if json.try_decode<List<Design>>(text) is some(snapshots) { return snapshots }
+  items = try json.try_decode<List<RawJson>>(text)
+  items.filter_map(item => json.try_decode<Design>(item.text()))
 }
