@@ -4,6 +4,8 @@ import ./eye { Eye }
 import ./gaze { Gaze, ahead, down, down_left, down_right, left, right, up, up_left, up_right }
 import ./place { Place }
 
+part proofs/expression
+
 // Where the eyes on the left of the picture look, and where those on the right do. The mirror image
 // of each pose counts too, so suspicion may be of either side.
 pub table Expression | title: Str     | left_gaze: Gaze | right_gaze: Gaze {
@@ -50,6 +52,9 @@ pub fn Expression.needs_two_sides(self) -> Bool { @left_gaze != @right_gaze }
 // An expression is only as strong as the pupil that's furthest from its pose.
 pub fn strength_of(expression: Expression, eyes: [Eye]) -> Int {
   claim 0 <= result <= 100
+  claim every strength in 1..=100 {
+    (result >= strength) == strikes_pose(expression, eyes, 100 - strength)
+  }
 
   if eyes.is_empty() or (expression.needs_two_sides() and not has_two_sides(eyes)) { return 0 }
   (on_left, on_right) = (expression.left_gaze, expression.right_gaze)
@@ -60,6 +65,10 @@ pub fn strength_of(expression: Expression, eyes: [Eye]) -> Int {
 
 fn worst_miss(eyes: [Eye], on_left: Gaze, on_right: Gaze) -> Int {
   claim result >= 0
+  claim every leeway in 0..100 {
+    (result <= leeway) == all_look(eyes, on_left, on_right, leeway)
+  }
+
   claim every eye in eyes { miss(eye, side_of(eye, eyes), on_left, on_right) <= result }
   claim result == 0
     or any eye in eyes { miss(eye, side_of(eye, eyes), on_left, on_right) == result }
@@ -73,6 +82,12 @@ fn worst_miss(eyes: [Eye], on_left: Gaze, on_right: Gaze) -> Int {
 }
 
 fn miss(eye: Eye, side: Side, on_left: Gaze, on_right: Gaze) -> Int {
+  claim every leeway in 0..100 {
+    (result <= leeway)
+      == ((side != :right and looks(eye, on_left, leeway))
+        or (side != :left and looks(eye, on_right, leeway)))
+  }
+
   actual = Gaze.of(eye.pupil.place)
   match side {
     :left => actual.distance_to(on_left)
@@ -82,13 +97,23 @@ fn miss(eye: Eye, side: Side, on_left: Gaze, on_right: Gaze) -> Int {
 }
 
 pub fn has_two_sides(eyes: [Eye]) -> Bool {
+  claim result == is_two_sided(eyes)
+
   eyes.any(eye => side_of(eye, eyes) == :left) and eyes.any(eye => side_of(eye, eyes) == :right)
 }
 
 // The midline is halfway between the outermost eyes. An eye is on it if it's within half a radius.
 fn side_of(eye: Eye, eyes: [Eye]) -> Side {
+  claim if any listed in eyes { listed.socket == eye.socket } {
+    (result == :left) == is_on_left(eye, eyes) and (result == :right) == is_on_right(eye, eyes)
+  }
+
   var leftmost = eye.socket.x, rightmost = eye.socket.x
-  for other in eyes {
+  for at, other in eyes {
+    invariant every seen in eyes[..at] { leftmost <= seen.socket.x <= rightmost }
+    invariant leftmost == eye.socket.x or any seen in eyes { seen.socket.x == leftmost }
+    invariant rightmost == eye.socket.x or any seen in eyes { seen.socket.x == rightmost }
+
     leftmost = min(leftmost, other.socket.x)
     rightmost = max(rightmost, other.socket.x)
   }
@@ -98,43 +123,48 @@ fn side_of(eye: Eye, eyes: [Eye]) -> Side {
   if twice_offset < 0 { :left } else { :right }
 }
 
-// A name that doesn't fit the picture would spoil the joke. So this says what anyone would expect
-// of each pupil under each name, in the numbers that are drawn, where the rim is at 0.48.
-spec fn looks_the_part(expression: Expression, side: Side, place: Place) -> Bool {
-  (x, y) = (place.x, place.y)
-  is_inward = (side != :left or x > 0.21) and (side != :right or x < -0.21)
-  is_outward = (side != :left or x < -0.21) and (side != :right or x > 0.21)
-  match expression {
-    :boredom => y > 0.35
-    :suspicion => x.abs() > 0.35
-    :guilt => x.abs() > 0.21 and y > 0.21
-    :innocence => x.abs() > 0.21 and y < -0.21
-    :exasperation => y < -0.35
-    :shock => x.abs() < 0.13 and y.abs() < 0.13
-    :despair => is_outward and y > 0.21
-    :scheming => is_inward and y > 0.21
-    :longing => is_inward and y < -0.21
-    :focus => is_inward and x.abs() > 0.35
-    :vacancy => is_outward and x.abs() > 0.35
-    :delirium => y.abs() > 0.35
+// The rest of this file says what a strength means, for the claims above. It's kept apart from the
+// code that works one out, so that one slip can't change both.
+
+// Whether the face has the eyes for an expression, and every pupil is within `leeway` of its pose,
+// or else every pupil is within `leeway` of the mirror image.
+spec fn strikes_pose(expression: Expression, eyes: [Eye], leeway: Int) -> Bool {
+  (on_left, on_right) = (expression.left_gaze, expression.right_gaze)
+  mirror_left = Gaze { x: -on_right.x, y: on_right.y }
+  mirror_right = Gaze { x: -on_left.x, y: on_left.y }
+  has_the_eyes = if on_left == on_right { eyes.size > 0 } else { is_two_sided(eyes) }
+  has_the_eyes
+    and (all_look(eyes, on_left, on_right, leeway)
+      or all_look(eyes, mirror_left, mirror_right, leeway))
+}
+
+spec fn all_look(eyes: [Eye], on_left: Gaze, on_right: Gaze, leeway: Int) -> Bool {
+  every eye in eyes {
+    (not is_on_right(eye, eyes) and looks(eye, on_left, leeway))
+      or (not is_on_left(eye, eyes) and looks(eye, on_right, leeway))
   }
 }
 
-pub proof fn names_are_deserved(eyes: [Eye], eye: Eye) {
-  claim if eyes.is_empty() { read_eyes(eyes) is none }
-  claim if read_eyes(eyes) is some(reading) and eyes.has(eye) {
-    looks_the_part(reading.expression, side_of(eye, eyes), eye.pupil.place)
-  }
-
-  if read_eyes(eyes) is some(reading) and eyes.has(eye) {
-    near_pose_looks_the_part(reading.expression, side_of(eye, eyes), eye)
-  }
+// A distance is rounded down, so one that's under `leeway` + 1 will do.
+spec fn looks(eye: Eye, aim: Gaze, leeway: Int) -> Bool {
+  gaze = Gaze.of(eye.pupil.place)
+  (across, downward) = (gaze.x - aim.x, gaze.y - aim.y)
+  across * across + downward * downward < (leeway + 1) * (leeway + 1)
 }
 
-proof fn near_pose_looks_the_part(expression: Expression, side: Side, eye: Eye) {
-  spec (on_left, on_right) = (expression.left_gaze, expression.right_gaze)
-  claim if miss(eye, side, on_left, on_right) <= 25
-      or miss(eye, side, on_right.mirrored(), on_left.mirrored()) <= 25 {
-    looks_the_part(expression, side, eye.pupil.place)
-  }
+spec fn is_two_sided(eyes: [Eye]) -> Bool {
+  (any eye in eyes { is_on_left(eye, eyes) }) and (any eye in eyes { is_on_right(eye, eyes) })
+}
+
+spec fn is_on_left(eye: Eye, eyes: [Eye]) -> Bool {
+  2 * eye.socket.x + eye.socket.radius < twice_midline(eyes)
+}
+
+spec fn is_on_right(eye: Eye, eyes: [Eye]) -> Bool {
+  2 * eye.socket.x - eye.socket.radius > twice_midline(eyes)
+}
+
+spec fn twice_midline(eyes: [Eye]) -> Int {
+  xs = eyes.map(eye => Int(eye.socket.x))
+  (xs.min() else 0) + (xs.max() else 0)
 }

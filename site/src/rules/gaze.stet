@@ -16,6 +16,7 @@ pub const down_right = Gaze { x: 71, y: 71 }
 
 pub fn Gaze.of(place: Place) -> Gaze {
   claim is_fair(result.x, place.x) and is_fair(result.y, place.y)
+  claim is_nearest(result.x, place.x) and is_nearest(result.y, place.y)
 
   Gaze { x: percent_of_play(place.x), y: percent_of_play(place.y) }
 }
@@ -30,9 +31,14 @@ spec fn is_fair(percent: Int, offset: F64) -> Bool {
     and (percent < -25 or offset > -0.13)
 }
 
+// It's the nearest hundredth of the way to the rim, which is at 0.4799.
+pub spec fn is_nearest(percent: Percent, offset: F64) -> Bool {
+  (F64(percent) - offset / 0.004799).abs() <= 0.5001
+}
+
 fn percent_of_play(offset: F64) -> Percent {
-  require offset.abs() <= 1.0
-  claim is_fair(result, offset)
+  require offset.abs() <= 0.481
+  claim is_fair(result, offset) and is_nearest(result, offset)
 
   (offset / play * 100.0).round().to_int_clamped(-100, 100)
 }

@@ -1,0 +1,182 @@
+// What a player can count on in a name and its strength.
+part of expression
+
+// A name that doesn't fit the picture would spoil the joke. So this says what anyone would expect
+// of each pupil under each name, in the numbers that are drawn, where the rim is at 0.48.
+spec fn looks_the_part(expression: Expression, side: Side, place: Place) -> Bool {
+  (x, y) = (place.x, place.y)
+  is_inward = (side != :left or x > 0.21) and (side != :right or x < -0.21)
+  is_outward = (side != :left or x < -0.21) and (side != :right or x > 0.21)
+  match expression {
+    :boredom => y > 0.35
+    :suspicion => x.abs() > 0.35
+    :guilt => x.abs() > 0.21 and y > 0.21
+    :innocence => x.abs() > 0.21 and y < -0.21
+    :exasperation => y < -0.35
+    :shock => x.abs() < 0.13 and y.abs() < 0.13
+    :despair => is_outward and y > 0.21
+    :scheming => is_inward and y > 0.21
+    :longing => is_inward and y < -0.21
+    :focus => is_inward and x.abs() > 0.35
+    :vacancy => is_outward and x.abs() > 0.35
+    :delirium => y.abs() > 0.35
+  }
+}
+
+pub proof fn names_are_deserved(eyes: [Eye], eye: Eye) {
+  claim if eyes.is_empty() { read_eyes(eyes) is none }
+  claim if read_eyes(eyes) is some(reading) and eyes.has(eye) {
+    looks_the_part(reading.expression, side_of(eye, eyes), eye.pupil.place)
+  }
+
+  if read_eyes(eyes) is some(reading) and eyes.has(eye) {
+    near_pose_looks_the_part(reading.expression, side_of(eye, eyes), eye)
+  }
+}
+
+proof fn near_pose_looks_the_part(expression: Expression, side: Side, eye: Eye) {
+  spec (on_left, on_right) = (expression.left_gaze, expression.right_gaze)
+  claim if miss(eye, side, on_left, on_right) <= 25
+      or miss(eye, side, on_right.mirrored(), on_left.mirrored()) <= 25 {
+    looks_the_part(expression, side, eye.pupil.place)
+  }
+}
+
+// No face has a claim to two names, so the order of the table never decides one.
+pub proof fn poses_are_distinct(eyes: [Eye], one: Expression, other: Expression) {
+  claim if strikes_pose(one, eyes, 25) and strikes_pose(other, eyes, 25) { one == other }
+}
+
+// Nothing that's near enough goes unnamed, or gets another's name.
+pub proof fn near_poses_are_named(eyes: [Eye], expression: Expression) {
+  claim (read_eyes(eyes)?.expression == expression) == strikes_pose(expression, eyes, 25)
+
+  if read_eyes(eyes) is some(reading) { poses_are_distinct(eyes, expression, reading.expression) }
+}
+
+// The album compares strengths, so the nearer of two examples must have the higher one.
+pub proof fn nearer_is_stronger(
+  expression: Expression,
+  nearer: [Eye],
+  further: [Eye],
+  leeway: Int,
+) {
+  claim if 0 <= leeway < 100
+      and strikes_pose(expression, nearer, leeway)
+      and not strikes_pose(expression, further, leeway) {
+    strength_of(expression, nearer) > strength_of(expression, further)
+  }
+}
+
+// A way to go along an axis, where back is left or up.
+table Way | sign: Int {
+  back    | -1
+  neither | 0
+  forth   | 1
+}
+
+// Whether a pupil is drawn against the rim in this direction, or with no direction, in the middle.
+spec fn points(place: Place, direction: (Way, Way)) -> Bool {
+  (across, downward) = direction
+  is_slanted = across != :neither and downward != :neither
+  is_along(place.x, across, is_slanted) and is_along(place.y, downward, is_slanted)
+}
+
+spec fn is_along(offset: F64, way: Way, is_slanted: Bool) -> Bool {
+  (low, high) = if is_slanted { (0.339, 0.34) } else { (0.479, 0.48) }
+  match way {
+    :back => low <= -offset <= high
+    :neither => offset.abs() <= 0.001
+    :forth => low <= offset <= high
+  }
+}
+
+// Each pose as its card describes it, without the table of gazes. `outward` leads away from the
+// face's midline, and `aside` is the side that the whole face has chosen.
+spec fn direction_in(expression: Expression, outward: Way, aside: Way) -> (Way, Way) {
+  inward: Way = if outward == :back { :forth } else { :back }
+  match expression {
+    :boredom => (:neither, :forth)
+    :suspicion => (aside, :neither)
+    :guilt => (aside, :forth)
+    :innocence => (aside, :back)
+    :exasperation => (:neither, :back)
+    :shock => (:neither, :neither)
+    :despair => (outward, :forth)
+    :scheming => (inward, :forth)
+    :longing => (inward, :back)
+    :focus => (inward, :neither)
+    :vacancy => (outward, :neither)
+    :delirium => (:neither, if outward == aside { :back } else { :forth })
+  }
+}
+
+spec fn takes_a_pair(expression: Expression) -> Bool {
+  expression is :despair | :scheming | :longing | :focus | :vacancy | :delirium
+}
+
+pub proof fn perfect_poses_score_100(eyes: [Eye], expression: Expression, aside: Way) {
+  require aside != :neither
+  require if takes_a_pair(expression) { is_two_sided(eyes) } else { eyes.size > 0 }
+  require every eye in eyes {
+    (not is_on_right(eye, eyes) and points(eye.pupil.place, direction_in(expression, :back, aside)))
+      or (not is_on_left(eye, eyes)
+        and points(eye.pupil.place, direction_in(expression, :forth, aside)))
+  }
+
+  claim read_eyes(eyes) == Reading { expression, strength: 100 }
+
+  (on_left, on_right) = gazes_toward(expression, aside)
+  prove every eye in eyes {
+    (not is_on_right(eye, eyes) and looks(eye, on_left, 0))
+      or (not is_on_left(eye, eyes) and looks(eye, on_right, 0))
+  } by {
+    perfect_pupil_hits(eye, expression, aside)
+  }
+
+  prove strikes_pose(expression, eyes, 0)
+  prove strength_of(expression, eyes) == 100
+  prove strikes_pose(expression, eyes, 25)
+  near_poses_are_named(eyes, expression)
+}
+
+// The table has Innocence looking to the right, and the others to the left.
+spec fn gazes_toward(expression: Expression, aside: Way) -> (Gaze, Gaze) {
+  (on_left, on_right) = (expression.left_gaze, expression.right_gaze)
+  is_as_written = (aside == :forth) == (expression == :innocence)
+  if is_as_written { (on_left, on_right) } else { (on_right.mirrored(), on_left.mirrored()) }
+}
+
+proof fn perfect_pupil_hits(eye: Eye, expression: Expression, aside: Way) {
+  require aside != :neither
+
+  spec gazes = gazes_toward(expression, aside)
+  claim if points(eye.pupil.place, direction_in(expression, :back, aside)) {
+    looks(eye, gazes.0, 0)
+  }
+
+  claim if points(eye.pupil.place, direction_in(expression, :forth, aside)) {
+    looks(eye, gazes.1, 0)
+  }
+
+  rounds_to_its_gaze(eye.pupil.place, direction_in(expression, :back, aside))
+  rounds_to_its_gaze(eye.pupil.place, direction_in(expression, :forth, aside))
+}
+
+proof fn rounds_to_its_gaze(place: Place, direction: (Way, Way)) {
+  spec is_slanted = direction.0 != :neither and direction.1 != :neither
+  spec reach = if is_slanted { 71 } else { 100 }
+  claim if points(place, direction) {
+    Gaze.of(place).x == direction.0.sign * reach and Gaze.of(place).y == direction.1.sign * reach
+  }
+
+  rounds_along(Gaze.of(place).x, place.x, direction.0, is_slanted)
+  rounds_along(Gaze.of(place).y, place.y, direction.1, is_slanted)
+}
+
+proof fn rounds_along(percent: gaze.Percent, offset: F64, way: Way, is_slanted: Bool) {
+  require offset.abs() <= 1.0 and gaze.is_nearest(percent, offset)
+  claim if is_along(offset, way, is_slanted) {
+    percent == way.sign * (if is_slanted { 71 } else { 100 })
+  }
+}
