@@ -44,6 +44,20 @@ test "an eye on the midline may take either side" {
   expect named([(100, 0), (each(100, -100), 0), (-100, 0)]) == "Focus 100"
 }
 
+test "an eye is on the midline within half its radius of it, and no further" {
+  var eyes = row_of([(100, 0), (100, 0), (-100, 0)])
+  eyes[1].socket.x = -180
+  expect described(eyes) == "Focus 100"
+  eyes[1].socket.x = -179
+  expect described(eyes) == "nothing"
+}
+
+test "pupils that each suit a name don't get it unless they suit it together" {
+  expect named([(-100, 0), (100, 0), (-100, 0)]) == "nothing"
+  expect named([(0, -100), (0, 100), (0, -100), (0, 100)]) == "nothing"
+  expect named([(0, 100), (0, 100), (0, 100)]) == "Boredom 100"
+}
+
 test "left and right go by where the eyes are, and not by which was stuck on first" {
   expect described(row_of([(100, 0), (-100, 0)]).reversed()) == "Focus 100"
 }
@@ -51,6 +65,7 @@ test "left and right go by where the eyes are, and not by which was stuck on fir
 test "one eye, or a stack of them, can't cross" {
   expect named([]) == "nothing"
   expect named([(100, 0)]) == "Suspicion 100"
+  expect named([(each(-71, 71), 71)]) == "Guilt 100"
 
   var stack = row_of([(100, 0), (-100, 0)])
   stack[1].socket = Socket { x: stack[0].socket.x + 10, y: 100, radius: 40 }

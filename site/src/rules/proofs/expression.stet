@@ -23,15 +23,69 @@ spec fn looks_the_part(expression: Expression, side: Side, place: Place) -> Bool
   }
 }
 
-pub proof fn names_are_deserved(eyes: [Eye], eye: Eye) {
+spec fn true_side(eye: Eye, eyes: [Eye]) -> Side {
+  if is_on_left(eye, eyes) { :left } else if is_on_right(eye, eyes) { :right } else { :middle }
+}
+
+pub proof fn names_are_deserved(eyes: [Eye]) {
   claim if eyes.is_empty() { read_eyes(eyes) is none }
-  claim if read_eyes(eyes) is some(reading) and eyes.has(eye) {
-    looks_the_part(reading.expression, side_of(eye, eyes), eye.pupil.place)
+  claim if read_eyes(eyes) is some(reading) {
+    every eye in eyes {
+      looks_the_part(reading.expression, true_side(eye, eyes), eye.pupil.place)
+    }
   }
 
-  if read_eyes(eyes) is some(reading) and eyes.has(eye) {
-    near_pose_looks_the_part(reading.expression, side_of(eye, eyes), eye)
+  if read_eyes(eyes) is some(reading) {
+    prove every eye in eyes {
+      looks_the_part(reading.expression, true_side(eye, eyes), eye.pupil.place)
+    } by {
+      near_pose_looks_the_part(reading.expression, side_of(eye, eyes), eye)
+    }
   }
+}
+
+// What anyone would expect of two pupils together, under a name that has a mirror image.
+spec fn agree(expression: Expression, a: Eye, b: Eye, eyes: [Eye]) -> Bool {
+  (here, there) = (a.pupil.place, b.pupil.place)
+  match expression {
+    :suspicion | :guilt | :innocence => (here.x > 0.0) == (there.x > 0.0)
+    :delirium => true_side(a, eyes) == :middle
+      or true_side(b, eyes) == :middle
+      or ((here.y > 0.0) == (there.y > 0.0)) == (true_side(a, eyes) == true_side(b, eyes))
+    else => true
+  }
+}
+
+pub proof fn pupils_agree(eyes: [Eye]) {
+  claim if read_eyes(eyes) is some(reading) {
+    every a in eyes {
+      every b in eyes { agree(reading.expression, a, b, eyes) }
+    }
+  }
+
+  if read_eyes(eyes) is some(reading) { near_poses_are_named(eyes, reading.expression) }
+}
+
+// Whether two eyes, the first further left than the second, show what the name is about.
+spec fn is_telling_pair(expression: Expression, first: Eye, second: Eye) -> Bool {
+  (a, b) = (first.pupil.place, second.pupil.place)
+  first.socket.x < second.socket.x and match expression {
+    :despair | :vacancy => a.x < -0.21 and b.x > 0.21
+    :scheming | :longing | :focus => a.x > 0.21 and b.x < -0.21
+    :delirium => (a.y < -0.35 and b.y > 0.35) or (a.y > 0.35 and b.y < -0.35)
+    else => false
+  }
+}
+
+// So one eye, or a stack of them, can't despair. This doesn't rely on where the midline is.
+pub proof fn paired_names_have_a_pair(eyes: [Eye]) {
+  claim if read_eyes(eyes) is some(reading) and takes_a_pair(reading.expression) {
+    any first in eyes {
+      any second in eyes { is_telling_pair(reading.expression, first, second) }
+    }
+  }
+
+  if read_eyes(eyes) is some(reading) { near_poses_are_named(eyes, reading.expression) }
 }
 
 proof fn near_pose_looks_the_part(expression: Expression, side: Side, eye: Eye) {
