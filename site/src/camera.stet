@@ -1,7 +1,7 @@
 // Watches the face in every frame, and keeps the album.
 import storage
 import widgets/dialog
-import ./rules/album { Album, read_snapshots }
+import ./rules/album { Album, read_snapshots, with_offer }
 import ./rules/design { Design }
 import ./rules/expression { Expression, read_eyes }
 
@@ -27,11 +27,7 @@ pub fn look_at(design: Design) {
 
 // This starts from what's saved now, since another tab may have caught something better.
 fn keep(snapshot: Design) {
-  @saved.change(snapshots => {
-    var newest = Album.of(snapshots)
-    newest.offer(snapshot)
-    snapshots = newest.snapshots()
-  })
+  @saved.change(snapshots => snapshots = with_offer(snapshots, snapshot))
 }
 
 action show_off(caught: Catch) {

@@ -11,6 +11,11 @@ pub type Album { pub readonly entries: Map<Expression, Entry> }
   claim every expression, entry in @entries {
     read_eyes(entry.snapshot.face.eyes) == Reading { expression, strength: entry.strength }
   }
+  // Nobody loses an expression that they've caught, or has it swapped for a weaker one. This binds
+  // every method that changes an album, even one that's added later.
+  claim every method {
+    every expression, entry in old @entries { @best(expression) >= entry.strength }
+  }
 
 // Only the snapshots are saved. Their names and strengths are worked out again from their pupils.
 pub fn Album.of(snapshots: [Design]) -> Album {
@@ -24,12 +29,28 @@ pub fn Album.of(snapshots: [Design]) -> Album {
   album
 }
 
-pub fn Album.snapshots(self) -> List<Design> { @entries.values().map(entry => entry.snapshot) }
+pub fn Album.snapshots(self) -> List<Design> {
+  claim every _, entry in @entries {
+    any snapshot in result { identical(snapshot, entry.snapshot) }
+  }
+
+  claim every snapshot in result {
+    any _, entry in @entries { identical(snapshot, entry.snapshot) }
+  }
+
+  claim result.size == @entries.size
+
+  @entries.values().map(entry => entry.snapshot)
+}
 
 // It's 0 for an expression that hasn't been seen.
 pub fn Album.best(self, expression: Expression) -> Int { @entries.get(expression)?.strength else 0 }
 
-pub fn Album.wants(self, reading: Reading) -> Bool { reading.strength > @best(reading.expression) }
+pub fn Album.wants(self, reading: Reading) -> Bool {
+  claim result == not @is_at_least(reading)
+
+  reading.strength > @best(reading.expression)
+}
 
 spec fn Album.is_at_least(self, seen: Reading?) -> Bool {
   reading = seen else return true
@@ -50,12 +71,44 @@ pub fn Album.offer(edit self, snapshot: Design) {
     }
   }
 
-  // Nobody loses an expression that they've caught, or has it swapped for a weaker one.
-  claim every expression, entry in old @entries { @best(expression) >= entry.strength }
-
   reading = read_eyes(snapshot.face.eyes) else return
   if @wants(reading) {
     @entries[reading.expression] = Entry { snapshot, strength: reading.strength }
+  }
+}
+
+// What's to be saved once a snapshot has been offered to the saved album.
+pub fn with_offer(saved: [Design], offered: Design) -> List<Design> {
+  // No catch is lost or swapped for a weaker one, and the new one isn't missed.
+  claim every snapshot in saved { does_justice(result, snapshot) }
+  claim does_justice(result, offered)
+
+  // Nothing is made up, and the new one only gets in by beating what was saved.
+  claim every kept in result {
+    (identical(kept, offered) and not does_justice(saved, offered))
+      or any snapshot in saved { identical(kept, snapshot) }
+  }
+
+  // There's one example to a name.
+  claim every later in 0..result.size {
+    every earlier in 0..later {
+      read_eyes(result[earlier].face.eyes)?.expression
+        != read_eyes(result[later].face.eyes)?.expression
+    }
+  }
+
+  var album = Album.of(saved)
+  album.offer(offered)
+  album.snapshots()
+}
+
+// Whether the list has an example of this snapshot's expression that's at least as strong.
+spec fn does_justice(snapshots: [Design], snapshot: Design) -> Bool {
+  reading = read_eyes(snapshot.face.eyes) else return true
+  any kept in snapshots {
+    read_eyes(kept.face.eyes) is some(it)
+      and it.expression == reading.expression
+      and it.strength >= reading.strength
   }
 }
 

@@ -19,6 +19,13 @@ test "a stronger example replaces a weaker one, and a weaker or an equal one doe
   expect listed(album) == ["Suspicion 95 Teapot", "Boredom 85 Toast"]
 }
 
+test "an offer to a saved album leaves the older snapshot in a tie, and tidies a duplicate" {
+  saved = [snapshot_of([(80, 0)]), snapshot_of([(95, 0)], creature: :teapot)]
+  expect with_offer(saved, snapshot_of([(-95, 0)])) == [saved[1]]
+  better = snapshot_of([(-96, 0)])
+  expect with_offer(saved, better) == [better]
+}
+
 test "a face with no expression isn't kept" {
   expect Album.of([snapshot_of([]), snapshot_of([(50, 0)])]).entries.size == 0
 }
