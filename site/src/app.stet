@@ -4,12 +4,16 @@ import widgets/toasts
 import ./camera
 import ./phone { Accelerometer, DeviceMotion }
 import ./rattle
+import ./rules/face { Face }
 import ./speaker { Speaker, WebAudio }
+import ./stage
 import ./views/album_page { AlbumPage, LatestCatch }
 import ./views/keys { KeyList }
 import ./views/masthead { Masthead }
+import ./views/save_button
 import ./views/scenery { Scenery }
 import ./views/shelf { Shelf }
+import ./views/sketch_pad
 import ./views/tank { Hint, Mood, MotionButtons, Scene, SoundButton }
 import ./views/tools { EyeTools }
 
@@ -17,7 +21,22 @@ const config = site.Config { permissions: [:feature(:accelerometer), :feature(:g
 
 with Speaker = WebAudio {}, Accelerometer = DeviceMotion {}
 
-claim before camera.empty_album() { dialog.confirm returned true }
+// The album is emptied only after a yes to that very question.
+claim before camera.empty_album() { dialog.confirm("Empty the album?") returned true }
+
+// The saved album changes only by an offer or by that emptying. The three saves here are one line
+// each, and set slots of their own. The last is an opt-out, which counts as able to do anything.
+claim never uses Storage.set except [
+  camera.keep,
+  camera.empty_album,
+  stage.save,
+  rattle.save,
+  sketch_pad.save,
+  save_button.address_of,
+]
+
+// Pupils only move in a frame, which claims to show them to the camera.
+claim never uses Face.advance except [stage.advance]
 
 view Page() {
   <main

@@ -13,6 +13,10 @@ pub live album = Album.of(@saved.value)
 pub var latest: Catch? = none
 
 pub fn look_at(design: Design) {
+  claim if read_eyes(design.face.eyes) is some(reading) and (old @album).wants(reading) {
+    keep(design) called
+  }
+
   reading = read_eyes(design.face.eyes) else return
   if not @album.wants(reading) { return }
 
@@ -27,6 +31,8 @@ pub fn look_at(design: Design) {
 
 // This starts from what's saved now, since another tab may have caught something better.
 fn keep(snapshot: Design) {
+  claim with_offer(offered: snapshot) called
+
   @saved.change(snapshots => snapshots = with_offer(snapshots, snapshot))
 }
 

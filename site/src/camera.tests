@@ -116,6 +116,40 @@ test "the album is emptied only after a yes" {
   expect tab.texts(css(".album-count")) == ["0 of 12 caught"]
 }
 
+test "Escape isn't a yes, and a yes empties what's saved too" {
+  tab = open_with_album([snapshot_of([(0, 0), (0, 10)])])
+  before = tab.stored(:local, "album")
+  tab.click("Empty album")
+  tab.press("escape")
+  expect tab.count(css("dialog")) == 0 and tab.stored(:local, "album") == before
+  tab.click("Empty album")
+  tab.click("Empty it")
+  expect tab.stored(:local, "album") == "[]"
+}
+
+test "a catch doesn't bring back an album that another tab has just emptied" {
+  tab = open_with_album([snapshot_of([(100, 0), (-100, 0)], creature: :teapot)])
+  expect tab.stored(:local, "album")?.contains("teapot") == true
+  tab.store(:local, "album", "[]", is_heard: false)
+  tab.click("Shake")
+  wait(3s)
+  expect album_of(tab).size >= 2 and tab.stored(:local, "album")?.contains("teapot") == false
+}
+
+// The proofs can't tell one slot from another, so this is what keeps the others off the album's.
+test "saving the toy, the sound and the sketch leaves the saved album alone" {
+  tab = open_with_album([snapshot_of([(100, 0), (-100, 0)]), snapshot_of([(0, 100)])])
+  before = tab.stored(:local, "album")
+  tab.click("Toast")
+  tab.click("Sound")
+  tab.click("Draw your own")
+  tab.point_at(css("#pad"), 100.0, 100.0)
+  tab.pointer_down()
+  tab.pointer_up()
+  expect ["design", "sound", "sketch"].all(key => tab.stored(:local, key) is not none)
+  expect tab.stored(:local, "album") == before
+}
+
 test "saved data that's damaged doesn't stop the toy" {
   tab = open_blank_tab()
   damaged = json.encode([snapshot_of([(0, 0)])]).replace(`"place":{"x":0`, `"place":{"x":9`)

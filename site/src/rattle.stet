@@ -12,9 +12,11 @@ live choice = storage.slot("sound", true)
 pub live is_on = @choice.value
 
 pub fn toggle() {
-  @choice.set(not @is_on)
+  save(not @is_on)
   wake()
 }
+
+fn save(is_wanted: Bool) { @choice.set(is_wanted) }
 
 pub fn wake() {
   if @is_on { Speaker.wake() }

@@ -27,11 +27,15 @@ pub live is_free = @hand is :nobody
 pub fn design() -> Design { Design { figure: @figure, face: @toy.face } }
 
 pub fn hang(next: Design) {
+  claim camera.look_at(next) called
+
   if next.figure != @figure { drop_in(next.figure) }
   @toy.face = next.face
-  @saved.set(next)
+  save(next)
   camera.look_at(next)
 }
+
+fn save(next: Design) { @saved.set(next) }
 
 // A new figure falls onto the spring from above.
 fn drop_in(next: Figure) {
@@ -54,10 +58,17 @@ task animate {
 }
 
 fn advance(seconds: F64) {
+  // The camera sees the pupils where this frame leaves them.
+  claim any Toy.advance(moved) returned _ {
+    any camera.look_at(seen) returned _ { identical(seen.face, moved.face) }
+  }
+
   grip = next_grip(seconds)
   if grip is none { @hand = :nobody }
-  rattle.play(@toy.advance(seconds, grip))
-  camera.look_at(design())
+  clacks = @toy.advance(seconds, grip)
+  frame = design()
+  rattle.play(clacks)
+  camera.look_at(frame)
 }
 
 fn next_grip(seconds: F64) -> Grip? {

@@ -30,13 +30,16 @@ fn save_png(file_name: Str) {
 
 fn print_as_image() -> HTMLImageElement {
   source = XMLSerializer().serialize_to_string(document.element("svg#print"))
-
-  // An address for an SVG is an opt-out, since one could hold a script. This one has only numbers
-  // and the page's own words, and is only loaded as an image, where no script runs.
-  address = URL.any_create_object_url(Blob([source], type: "image/svg+xml"))
+  address = address_of(source)
   image = Image()
   image.src = address
   await image.decode()
   URL.revoke_object_url(address)
   image
+}
+
+// An address for an SVG is an opt-out, since one could hold a script. This one has only numbers
+// and the page's own words, and is only loaded as an image, where no script runs.
+fn address_of(source: Str) -> browser.ObjectUrl {
+  URL.any_create_object_url(Blob([source], type: "image/svg+xml"))
 }

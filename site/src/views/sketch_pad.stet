@@ -18,6 +18,8 @@ fn point_of(event: PointerEvent) -> Vector {
   vector(event.x, event.y) * scale - vector(F64(half_width), F64(half_height))
 }
 
+fn save(sketch: storage.slot<Doodle>, doodle: Doodle) { sketch.set(doodle) }
+
 pub view SketchPad(on.hang: Doodle, on.close) {
   var history = undo.History<Doodle>.new(max_steps: 100)
   var pen: Pen? = none
@@ -44,12 +46,12 @@ pub view SketchPad(on.hang: Doodle, on.close) {
 
   fn change_to(next: Doodle) {
     @history.record(@doodle)
-    @sketch.set(next)
+    save(@sketch, next)
   }
 
   fn undo_change() {
     var earlier = copy @doodle
-    if @history.undo(edit earlier) { @sketch.set(earlier) }
+    if @history.undo(edit earlier) { save(@sketch, earlier) }
   }
 
   <dialog.Dialog
