@@ -4,6 +4,8 @@ import ./body { Body }
 import ./eye { Coordinate, Eye, Radius, Socket, smallest_radius }
 import ./plane { Vector }
 
+part proofs/face
+
 pub const most_eyes = 30
 
 // No eye lies over another, where it would hide a pupil or seem to hold two.
@@ -44,6 +46,11 @@ pub fn Face.fit(self, x: Coordinate, y: Coordinate, wanted: Radius) -> Socket? {
   }
 
   claim if @has_room_for(Socket { x, y, radius: wanted }) { result?.radius == wanted }
+  claim every radius: Radius {
+    if radius <= wanted and @has_room_for(Socket { x, y, radius }) {
+      radius <= (result?.radius else 0)
+    }
+  }
 
   for radius in reverse smallest_radius..=wanted {
     socket = Socket { x, y, radius }

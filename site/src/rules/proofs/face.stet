@@ -1,0 +1,40 @@
+// The claim on Face and the code that sticks eyes on both use `are_apart`, so a slip in it would
+// pass. This says what it's for, in other words.
+part of face
+
+spec fn is_inside(socket: Socket, x: Int, y: Int) -> Bool {
+  (x - socket.x) * (x - socket.x) + (y - socket.y) * (y - socket.y) < socket.radius * socket.radius
+}
+
+pub proof fn no_point_is_in_two_eyes(face: Face, earlier: Int, later: Int, x: Int, y: Int) {
+  require 0 <= earlier < later < face.eyes.size
+
+  spec (a, b) = (face.eyes[earlier].socket, face.eyes[later].socket)
+  claim not (is_inside(a, x, y) and is_inside(b, x, y))
+
+  if is_inside(a, x, y) and is_inside(b, x, y) {
+    triangle_inequality(x - a.x, y - a.y, a.radius, x - b.x, y - b.y, b.radius)
+  }
+}
+
+// If (a, b) is shorter than r, and (c, d) than s, then their ends are less than r + s apart.
+proof fn triangle_inequality(a: Int, b: Int, r: Int, c: Int, d: Int, s: Int) {
+  require r > 0, s > 0, a * a + b * b < r * r, c * c + d * d < s * s
+  claim (c - a) * (c - a) + (d - b) * (d - b) < (r + s) * (r + s)
+
+  (dot, cross) = (a * c + b * d, a * d - b * c)
+  prove dot * dot + cross * cross == (a * a + b * b) * (c * c + d * d)
+  products_grow(a * a + b * b, r * r, c * c + d * d, s * s)
+  prove (r * r) * (s * s) == (r * s) * (r * s)
+  leg_is_shorter(dot, cross, r * s)
+}
+
+proof fn products_grow(a: Int, more_than_a: Int, b: Int, more_than_b: Int) {
+  require 0 <= a < more_than_a, 0 <= b < more_than_b
+  claim a * b < more_than_a * more_than_b
+}
+
+proof fn leg_is_shorter(leg: Int, other_leg: Int, length: Int) {
+  require length > 0, leg * leg + other_leg * other_leg < length * length
+  claim leg.abs() < length
+}
