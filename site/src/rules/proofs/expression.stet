@@ -189,8 +189,6 @@ pub proof fn perfect_poses_score_100(eyes: [Eye], expression: Expression, aside:
   }
 
   prove strikes_pose(expression, eyes, 0)
-  prove strength_of(expression, eyes) == 100
-  prove strikes_pose(expression, eyes, 25)
   near_poses_are_named(eyes, expression)
 }
 

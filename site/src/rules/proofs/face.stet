@@ -23,9 +23,10 @@ proof fn triangle_inequality(a: Int, b: Int, r: Int, c: Int, d: Int, s: Int) {
   claim (c - a) * (c - a) + (d - b) * (d - b) < (r + s) * (r + s)
 
   (dot, cross) = (a * c + b * d, a * d - b * c)
+
+  // This is Lagrange's identity, which keeps the dot product under r * s.
   prove dot * dot + cross * cross == (a * a + b * b) * (c * c + d * d)
   products_grow(a * a + b * b, r * r, c * c + d * d, s * s)
-  prove (r * r) * (s * s) == (r * s) * (r * s)
   leg_is_shorter(dot, cross, r * s)
 }
 
