@@ -1,6 +1,8 @@
 import json
 import test_tabs { BrowserTab, becomes_true, css, open_blank_tab, open_tab, wait }
 import ./helpers { Silence, numbers_in, open_still, open_with_album, pupils_in, tap_at }
+import ./rules/eye { Socket }
+import ./rules/face { Face }
 import ./rules/poses { snapshot_of }
 import ./speaker { Speaker }
 
@@ -96,6 +98,29 @@ test "a catch doesn't undo a better one that another tab has just saved" {
   wait(3s)
   tab.reload()
   expect album_of(tab).get("Suspicion") == 100 and album_of(tab).get("Focus") == 90
+}
+
+// The line that joins `with_offer` to the slot isn't proved, so it's tried at its largest.
+test "a catch by thirty eyes changes one snapshot of a full album, and no other" {
+  full = Expression.all.map(expression => {
+    (left, right) = (expression.left_gaze, expression.right_gaze)
+    snapshot_of([(left.x * 9 / 10, left.y * 9 / 10), (right.x, right.y)])
+  })
+
+  sockets = List.filled_by(30, i => Socket { x: i * 20 - 300, y: 0, radius: 10 })
+  tab = open_blank_tab()
+  tab.store(:local, "album", json.encode(full))
+  tab.store(:local, "design", json.encode(Design {
+    figure: :creature(:teapot),
+    face: Face(sockets),
+  }))
+
+  tab.visit("/")
+  expect album_of(tab).size == 12 and album_of(tab).get("Boredom") == 90
+
+  wait(3s)
+  now = json.decode<List<Design>>(tab.stored(:local, "album") else "")
+  expect now[0].face.eyes.size == 30 and now[1..] == full[1..]
 }
 
 test "two tabs that are shaken at once fill one album" {
