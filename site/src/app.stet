@@ -4,7 +4,7 @@ import widgets/toasts
 import ./camera
 import ./phone { Accelerometer, DeviceMotion }
 import ./rattle
-import ./rules/face { Face }
+import ./rules/eye { Eye }
 import ./speaker { Speaker, WebAudio }
 import ./stage
 import ./views/album_page { AlbumPage, LatestCatch }
@@ -36,7 +36,7 @@ claim never uses Storage.set except [
 ]
 
 // Pupils only move in a frame, which claims to show them to the camera.
-claim never uses Face.advance except [stage.advance]
+claim never uses Eye.advance except [stage.advance]
 
 view Page() {
   <main

@@ -115,7 +115,9 @@ spec fn does_justice(snapshots: [Design], snapshot: Design) -> Bool {
 // Reads a saved album. If a snapshot is damaged, or of a figure that this version doesn't know,
 // the others are read without it.
 pub fn read_snapshots(text: Str) -> List<Design>? {
+  // Trying the whole list first also keeps it a saved type, whose changes `stet check` watches.
   if json.try_decode<List<Design>>(text) is some(snapshots) { return snapshots }
+
   items = try json.try_decode<List<RawJson>>(text)
   items.filter_map(item => json.try_decode<Design>(item.text()))
 }
