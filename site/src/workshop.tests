@@ -96,3 +96,12 @@ test "eyes stick to the creature that's hanging now" {
   tap_at(tab, 240.0, 560.0)
   expect tab.count(css("#stage .eye")) == 1
 }
+
+test "an eye that's added in an older tab doesn't replace the toy that another has made" {
+  (older, newer) = (open_tab("/"), open_tab("/"))
+  newer.click("Teapot")
+  for _ in 0..5 { newer.click("Add an eye") }
+  older.click("Add an eye")
+  newer.reload()
+  expect newer.name_of(stage()) == "Teapot on a spring, with 6 eyes"
+}
