@@ -1,4 +1,4 @@
-import test_tabs { css, open_tab, wait }
+import test_tabs { BrowserTab, css, open_tab, wait }
 import ./helpers { Silence, numbers_in, open_still, sockets_in, stage, tap_at }
 import ./speaker { Speaker }
 
@@ -104,4 +104,52 @@ test "an eye that's added in an older tab doesn't replace the toy that another h
   older.click("Add an eye")
   newer.reload()
   expect newer.name_of(stage()) == "Teapot on a spring, with 6 eyes"
+}
+
+table Button | label: Str {
+  add_eye    | "Add an eye"
+  peel_all   | "Peel all off"
+  toast      | "Toast"
+  teapot     | "Teapot"
+  undo       | "Undo"
+  sound      | "Sound"
+}
+
+type Step = press(Button) | switch_tabs | reload
+type Steps = List<Step> where it.size <= 14
+
+fn toy_in(tab: BrowserTab) -> (Text, List<List<F64>>, Text?) {
+  (tab.name_of(stage()), sockets_in(tab, "#stage"), tab.attribute("Sound", "aria-pressed"))
+}
+
+test "work that's spread over two tabs comes out as it does in one" (steps: Steps) {
+  set_time_limit(120s)
+  (tabs, lone) = ([open_tab("/"), open_tab("/")], open_tab("/", browser: "another"))
+
+  // A tab may undo only the changes that it has made since the other's last one.
+  var at = 0, undoable = [0, 0]
+  for step in steps {
+    match step {
+      :switch_tabs => at = 1 - at
+      :reload => {
+        tabs[at].reload()
+        undoable[at] = 0
+      }
+      :press(button) => {
+        if tabs[at].is_disabled(button.label) { continue }
+        before = toy_in(lone)
+        tabs[at].click(button.label)
+        lone.click(button.label)
+        if button != :sound and toy_in(lone) != before {
+          undoable[at] += if button == :undo { -1 } else { 1 }
+          undoable[1 - at] = 0
+        }
+      }
+    }
+
+    for i, tab in tabs {
+      expect toy_in(tab) == toy_in(lone)
+      expect tab.is_enabled("Undo") == (undoable[i] > 0)
+    }
+  }
 }
