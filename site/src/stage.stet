@@ -9,11 +9,12 @@ import ./rules/plane { Vector, vector }
 import ./rules/press { Press }
 import ./rules/shake { Shake }
 import ./rules/toy { Toy }
+import ./workshop
 
 // Who has hold of the figure.
 type Hand = nobody | pointer(Press) | shaker(Shake)
 
-live saved = storage.slot("design", first_design)
+live saved = storage.slot("design", first_design, on.outside_change: follow_other_tab())
 
 pub var figure = @saved.value.figure
 pub var toy = Toy { face: @saved.value.face, hook: @figure.hook() }
@@ -29,10 +30,20 @@ pub fn design() -> Design { Design { figure: @figure, face: @toy.face } }
 pub fn hang(next: Design) {
   claim camera.look_at(next) called
 
-  if next.figure != @figure { drop_in(next.figure) }
-  @toy.face = next.face
+  show(next)
   save(next)
   camera.look_at(next)
+}
+
+// There's one saved toy, so a tab that kept its own would save it over the other's work.
+fn follow_other_tab() {
+  show(@saved.value)
+  workshop.forget_changes()
+}
+
+fn show(next: Design) {
+  if next.figure != @figure { drop_in(next.figure) }
+  @toy.face = next.face
 }
 
 fn save(next: Design) { @saved.set(next) }

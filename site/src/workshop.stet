@@ -66,3 +66,5 @@ pub fn undo_change() {
   var design = stage.design()
   if @history.undo(edit design) { stage.hang(design) }
 }
+
+pub fn forget_changes() { @history.clear() }

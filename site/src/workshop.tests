@@ -1,3 +1,4 @@
+import random
 import test_tabs { BrowserTab, css, open_tab, wait }
 import ./helpers { Silence, numbers_in, open_still, sockets_in, stage, tap_at }
 import ./speaker { Speaker }
@@ -116,19 +117,27 @@ table Button | label: Str {
 }
 
 type Step = press(Button) | switch_tabs | reload
-type Steps = List<Step> where it.size <= 14
+
+// Opening a tab is slow, so a few long sessions take the place of many short ones.
+fn session(seed: Int) -> List<Step> {
+  var steps: List<Step> = [:switch_tabs, :switch_tabs, :reload]
+  for button in Button.all { steps.push(:press(button)) }
+
+  var dice = random.new(seed)
+  List.filled_by(80, _ => steps[dice.below(steps.size)])
+}
 
 fn toy_in(tab: BrowserTab) -> (Text, List<List<F64>>, Text?) {
   (tab.name_of(stage()), sockets_in(tab, "#stage"), tab.attribute("Sound", "aria-pressed"))
 }
 
-test "work that's spread over two tabs comes out as it does in one" (steps: Steps) {
+test "work that's spread over two tabs comes out as it does in one" {
   set_time_limit(120s)
   (tabs, lone) = ([open_tab("/"), open_tab("/")], open_tab("/", browser: "another"))
 
   // A tab may undo only the changes that it has made since the other's last one.
   var at = 0, undoable = [0, 0]
-  for step in steps {
+  for step in session(each(1, 2, 3)) {
     match step {
       :switch_tabs => at = 1 - at
       :reload => {
