@@ -25,6 +25,8 @@ const box = [(-100.0, -70.0), (100.0, -70.0), (100.0, 70.0), (-100.0, 70.0), (-1
 
 fn stroke_count(tab: BrowserTab) -> Int { tab.count(css("#pad .drawing")) }
 
+fn pad_undo() -> Text { css("dialog button", text: "Undo") }
+
 test "a doodle is drawn, hung, given eyes and shaken into the album" {
   tab = open_pad()
   expect tab.is_disabled("Hang it up")
@@ -52,7 +54,7 @@ test "Undo takes back a stroke or a Clear, and closing the pad keeps the drawing
   draw(tab, [(0.0, 0.0)])
   tab.click("Clear")
   expect stroke_count(tab) == 0
-  tab.click(css("dialog button", text: "Undo"))
+  tab.click(pad_undo())
   expect stroke_count(tab) == 2
   tab.press("ctrl+z")
 
@@ -105,4 +107,27 @@ test "the largest doodle, with every eye on it, is shaken into an album that fit
 
   // A browser has about 5 MB, and the album may need twelve snapshots like this design.
   expect 20_000 < (tab.stored(:local, "design") else "").size < 50_000
+}
+
+test "a drawing that was cleared by mistake can be got back after the pad has been closed" {
+  tab = open_pad()
+  draw(tab, box)
+  tab.click("Clear")
+  tab.click("Close")
+  tab.click("Draw your own")
+  expect tab.is_enabled(pad_undo())
+  tab.click(pad_undo())
+  expect stroke_count(tab) == 1
+}
+
+test "when the pad says to undo a stroke, that can be done, even on a later visit" {
+  tab = open_pad()
+  points = json.encode(List.filled_by(most_points - 1, i => (i % 200, i / 20)))
+  tab.store(:local, "sketch", `{"strokes":[{"crayon":"red","points":` + points + "}]}")
+  draw(tab, box)
+  tab.reload()
+  tab.click("Draw your own")
+  expect tab.has_text(css("dialog"), "Undo a stroke") and tab.is_enabled(pad_undo())
+  tab.click(pad_undo())
+  expect stroke_count(tab) == 1 and tab.has_text(css("dialog"), "Close a loop")
 }
