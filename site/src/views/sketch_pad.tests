@@ -1,6 +1,7 @@
 import json
+import random
 import test_tabs { BrowserTab, css, open_tab, wait }
-import ../helpers { Silence, stage, tap_at }
+import ../helpers { Silence, numbers_in, stage, tap_at }
 import ../rules/doodle { most_points }
 import ../speaker { Speaker }
 
@@ -130,4 +131,50 @@ test "when the pad says to undo a stroke, that can be done, even on a later visi
   expect tab.has_text(css("dialog"), "Undo a stroke") and tab.is_enabled(pad_undo())
   tab.click(pad_undo())
   expect stroke_count(tab) == 1 and tab.has_text(css("dialog"), "Close a loop")
+}
+
+type Step = dot | clear | undo | reopen | reload
+
+// How far across the pad each dot is.
+fn dots_in(tab: BrowserTab) -> List<F64> {
+  List.filled_by(stroke_count(tab), i => {
+    numbers_in(tab, "#pad .drawing:nth-child({i + 1}) path:first-child", "d")[0]
+  })
+}
+
+test "Undo goes back through every stroke, and every Clear of this visit" {
+  set_time_limit(120s)
+  tab = open_pad()
+  steps: List<Step> = [:dot, :dot, :dot, :clear, :undo, :undo, :undo, :reopen, :reload]
+  var dice = random.new(each(1, 2, 3)), dots = List<F64>(), earlier = List<List<F64>>()
+  for turn in 0..50 {
+    match steps[dice.below(steps.size)] {
+      :dot => {
+        draw(tab, [(F64(turn * 4), 0.0)])
+        earlier.push(dots)
+        dots.push(F64(turn * 4))
+      }
+      :clear => if not dots.is_empty() {
+        tab.click("Clear")
+        earlier.push(dots)
+        dots = []
+      }
+      :undo => if earlier.pop() is some(version) {
+        tab.click(pad_undo())
+        dots = version
+      }
+      :reopen => {
+        tab.press("escape")
+        tab.click("Draw your own")
+      }
+      :reload => {
+        tab.reload()
+        tab.click("Draw your own")
+        earlier = List.filled_by(dots.size, size => dots[..size])
+      }
+    }
+
+    expect dots_in(tab) == dots
+    expect tab.is_enabled(pad_undo()) == not earlier.is_empty()
+  }
 }
