@@ -13,6 +13,9 @@ data Pen { pointer_id: Int, stroke: Stroke }
 
 var crayon = Crayon.yellow
 
+// The drawings that Clear has wiped off. They're kept here so that they outlast the dialog.
+var cleared = undo.History<Doodle>.new(max_steps: 100)
+
 fn point_of(event: PointerEvent) -> Vector {
   scale = F64(2 * half_width) / max(event.width, 1.0)
   vector(event.x, event.y) * scale - vector(F64(half_width), F64(half_height))
@@ -21,9 +24,8 @@ fn point_of(event: PointerEvent) -> Vector {
 fn save(sketch: storage.slot<Doodle>, doodle: Doodle) { sketch.set(doodle) }
 
 pub view SketchPad(on.hang: Doodle, on.close) {
-  var history = undo.History<Doodle>.new(max_steps: 100)
   var pen: Pen? = none
-  live sketch = storage.slot("sketch", Doodle {}, on.outside_change: @history.clear())
+  live sketch = storage.slot("sketch", Doodle {})
   live doodle = @sketch.value
 
   fn start_stroke(event: PointerEvent) {
@@ -41,17 +43,18 @@ pub view SketchPad(on.hang: Doodle, on.close) {
   fn end_stroke(event: PointerEvent) {
     if @pen?.pointer_id != event.id { return }
     finished = @pen.take() else return
-    change_to(Doodle { strokes: @doodle.strokes + [finished.stroke] })
+    save(@sketch, Doodle { strokes: @doodle.strokes + [finished.stroke] })
   }
 
-  fn change_to(next: Doodle) {
-    @history.record(@doodle)
-    save(@sketch, next)
+  fn clear() {
+    @cleared.record(@doodle)
+    save(@sketch, Doodle {})
   }
 
+  // A cleared drawing comes back only to an empty pad, so it never replaces another tab's.
   fn undo_change() {
     var earlier = copy @doodle
-    if @history.undo(edit earlier) { save(@sketch, earlier) }
+    if earlier.strokes.pop() is not none or @cleared.undo(edit earlier) { save(@sketch, earlier) }
   }
 
   <dialog.Dialog
@@ -83,10 +86,13 @@ pub view SketchPad(on.hang: Doodle, on.close) {
     </svg>
     <Crayons/>
     <footer>
-      <button disabled={not @history.can_undo()} on.click={undo_change()}>
+      <button
+        disabled={@doodle.strokes.is_empty() and not @cleared.can_undo()}
+        on.click={undo_change()}
+      >
         <Icon name={icons.undo_2}/>"Undo"
       </button>
-      <button disabled={@doodle.strokes.is_empty()} on.click={change_to(Doodle {})}>"Clear"</button>
+      <button disabled={@doodle.strokes.is_empty()} on.click={clear()}>"Clear"</button>
       <button class="ghost end" on.click={on.close()}>"Close"</button>
       <button class="primary" disabled={@doodle.strokes.is_empty()} on.click={on.hang(@doodle)}>
         "Hang it up"
