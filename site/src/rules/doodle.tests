@@ -43,3 +43,21 @@ test "a saved stroke is refused if it has no points" {
   expect json.try_decode<Stroke>(`{"crayon":"red","points":[[1,2]]}`) is not none
   expect json.try_decode<Stroke>(`{"crayon":"red","points":[]}`) is none
 }
+
+fn square(x: Int, y: Int, half: Int) -> Stroke {
+  (left, right, top, bottom) = (x - half, x + half, y - half, y + half)
+  stroke_through([(left, top), (right, top), (right, bottom), (left, bottom), (left, top)])
+}
+
+test "Add an eye finds the room at the far end of a caterpillar" {
+  doodle = Doodle { strokes: [square(-210, 0, 40), square(0, 0, 30), square(220, 0, 30)] }
+  silhouette = Silhouette.of(doodle.hung_parts())
+  var face = Face()
+  for _ in 0..3 {
+    if plan_anywhere(face, silhouette, doodle.brow(), 120) is :stick(socket) {
+      _ = face.stick(socket)
+    }
+  }
+
+  expect face.eyes.map(eye => Int(eye.socket.radius)) == [120, 120, 120]
+}
