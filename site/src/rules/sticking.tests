@@ -40,3 +40,20 @@ test "an eye can be added to a line that's far from the brow" {
   thread = Silhouette.of([line("M 200 150 L 260 150", "red", 4.0)])
   expect plan_anywhere(Face(), thread, vector(0.0, 0.0), 40) is :stick(_)
 }
+
+// Spots are tried 14 apart, so the nearest of them to a tap may have up to 11 less room.
+test "wherever a tap could stick an eye, Add an eye sticks one that's about as large" (
+  dot: (Coordinate, Coordinate),
+  brow: (Coordinate, Coordinate),
+  wanted: Radius,
+  sockets: List<Socket>,
+) {
+  silhouette = Silhouette.of([patch(oval(dot.0, dot.1, 30, 30), "red")])
+  face = Face(sockets)
+  :stick(largest) = plan_tap(face, silhouette, vector(F64(dot.0), F64(dot.1)), 120) else return
+  sure_to_fit = min(wanted, largest.radius - 11)
+  if sure_to_fit < 10 { return }
+
+  added = plan_anywhere(face, silhouette, vector(F64(brow.0), F64(brow.1)), wanted)
+  expect added is :stick(socket) and socket.radius >= sure_to_fit
+}
