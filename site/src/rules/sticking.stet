@@ -35,12 +35,20 @@ pub fn plan_anywhere(face: Face, silhouette: Silhouette, brow: Vector, wanted: R
   :stick(best else return :refuse(:crowded))
 }
 
-// A grid that covers any figure, nearest first. It's fine enough to land on the thinnest line.
-fn spots_round(middle: Vector) -> List<Vector> {
-  var offsets = List<Vector>()
-  for row in -28..=28 {
-    for column in -36..=36 { offsets.push(vector(F64(column), F64(row)) * 14.0) }
+// Spots this near together land on even the thinnest line.
+const spacing = 14
+
+// A grid over everywhere that an eye can be, nearest to `start` first. It's shifted to pass through
+// `start`, so it has spare rows and columns.
+fn spots_round(start: Vector) -> List<Vector> {
+  shift = start.map(number => number.floor_mod(F64(spacing)))
+  last = reach / spacing + 2
+  var spots = List<Vector>()
+  for row in -last..=last {
+    for column in -last..=last {
+      spots.push(shift + vector(F64(column), F64(row)) * F64(spacing))
+    }
   }
 
-  offsets.sorted_by(offset => offset.length_squared()).map(offset => middle + offset)
+  spots.sorted_by(spot => (spot - start).length_squared())
 }
