@@ -3,8 +3,9 @@ import browser
 import ./rules/plane { Vector, vector }
 import ./stage
 
-// The phone's acceleration to its right and its top, in meters a second squared.
-pub data Jolt { rightward: F64, upward: F64 }
+// The phone's acceleration to its own right and its own top, in meters a second squared. The phone
+// is being held `degrees_turned` counterclockwise from upright, and the page has turned to suit.
+pub data Jolt { rightward: F64, upward: F64, degrees_turned: Int = 0 }
 
 pub port Accelerometer {
   next_jolt() within forever -> Jolt
@@ -15,7 +16,11 @@ pub data DeviceMotion {}
 pub DeviceMotion is Accelerometer {
   fn next_jolt(self) -> Accelerometer.next_jolt {
     felt = (await window.next_devicemotion()).acceleration
-    :ok(Jolt { rightward: felt?.x else 0.0, upward: felt?.y else 0.0 })
+    :ok(Jolt {
+      rightward: felt?.x else 0.0,
+      upward: felt?.y else 0.0,
+      degrees_turned: window.screen.orientation.angle,
+    })
   }
 }
 

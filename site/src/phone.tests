@@ -1,30 +1,39 @@
 import test_tabs { open_blank_tab, wait }
-import ./helpers { pose_of }
+import ./helpers { Pose, pose_of }
 
-// A hand that jerks the phone to the right, once.
-data Wrist { strength: F64, is_done: Bool = false }
+// A hand that jerks the phone, once.
+data Wrist { jolt: Jolt, is_done: Bool = false }
 
 Wrist is Accelerometer {
   fn next_jolt(edit self) -> Accelerometer.next_jolt {
     if @is_done { return :canceled }
     @is_done = true
-    :ok(Jolt { rightward: @strength, upward: 0.0 })
+    :ok(@jolt)
   }
 }
 
-fn x_after_a_jolt() -> F64 {
+fn pose_after_a_jolt() -> Pose {
   tab = open_blank_tab()
   tab.add_touch_screen()
   tab.visit("/")
   wait(200ms)
-  pose_of(tab).x
+  pose_of(tab)
 }
 
 test "a jerk of the phone leaves the toy behind"
-    with test_tabs, Accelerometer = Wrist { strength: 20.0 } {
-  expect x_after_a_jolt() < 320.0
+    with test_tabs, Accelerometer = Wrist { jolt: Jolt { rightward: 20.0, upward: 0.0 } } {
+  expect pose_after_a_jolt().x < 320.0
 }
 
-test "a trembling hand doesn't move it" with test_tabs, Accelerometer = Wrist { strength: 2.0 } {
-  expect x_after_a_jolt() == 360.0
+test "a trembling hand doesn't move it"
+    with test_tabs, Accelerometer = Wrist { jolt: Jolt { rightward: 2.0, upward: 0.0 } } {
+  expect pose_after_a_jolt().x == 360.0
+}
+
+// The phone's top is to the player's left, so this is a jerk to the player's right.
+const sideways_jerk = Jolt { rightward: 0.0, upward: -20.0, degrees_turned: 90 }
+
+test "a phone that's held on its side leaves the toy behind too"
+    with test_tabs, Accelerometer = Wrist { jolt: sideways_jerk } {
+  expect pose_after_a_jolt().x < 320.0
 }
