@@ -7,6 +7,9 @@ import ./stage
 // is being held `degrees_turned` counterclockwise from upright, and the page has turned to suit.
 pub data Jolt { rightward: F64, upward: F64, degrees_turned: Int = 0 }
 
+// The toy is left behind, so on the screen it goes the other way.
+fn Jolt.lurch(self) -> Vector { vector(-@rightward, @upward) }
+
 pub port Accelerometer {
   next_jolt() within forever -> Jolt
 }
@@ -36,8 +39,7 @@ task feel_jolts {
   loop {
     :ok(jolt) = await Accelerometer.next_jolt() else return
 
-    // The toy is left behind, so on the screen it goes the other way.
-    lurch = vector(-jolt.rightward, jolt.upward)
+    lurch = jolt.lurch()
     if lurch.length() > steady_hand { stage.knock(lurch * kick) }
   }
 }

@@ -37,3 +37,19 @@ test "a phone that's held on its side leaves the toy behind too"
     with test_tabs, Accelerometer = Wrist { jolt: sideways_jerk } {
   expect pose_after_a_jolt().x < 320.0
 }
+
+// Where the phone's own right and top point for each way to hold it, with y down the screen.
+const holds = [
+  (0, vector(1.0, 0.0), vector(0.0, -1.0)),
+  (90, vector(0.0, -1.0), vector(-1.0, 0.0)),
+  (180, vector(-1.0, 0.0), vector(0.0, 1.0)),
+  (270, vector(0.0, 1.0), vector(1.0, 0.0)),
+]
+
+test "however the phone is held, the toy goes the opposite way to a jerk" (across: i8, down: i8) {
+  jerk = vector(F64(across), F64(down))
+  for (degrees_turned, its_right, its_top) in holds {
+    jolt = Jolt { rightward: jerk.dot(its_right), upward: jerk.dot(its_top), degrees_turned }
+    expect (jolt.lurch() + jerk).length() < 1e-9
+  }
+}
