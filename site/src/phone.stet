@@ -1,6 +1,6 @@
 // Shaking a phone shakes the toy. The sensor is behind a port, so that a test can do the shaking.
 import browser
-import ./rules/plane { Vector, vector }
+import ./rules/plane { Vector, turned, vector }
 import ./stage
 
 // The phone's acceleration to its own right and its own top, in meters a second squared. The phone
@@ -8,7 +8,9 @@ import ./stage
 pub data Jolt { rightward: F64, upward: F64, degrees_turned: Int = 0 }
 
 // The toy is left behind, so on the screen it goes the other way.
-fn Jolt.lurch(self) -> Vector { vector(-@rightward, @upward) }
+fn Jolt.lurch(self) -> Vector {
+  turned(vector(-@rightward, @upward), -F64(@degrees_turned).to_radians())
+}
 
 pub port Accelerometer {
   next_jolt() within forever -> Jolt
