@@ -123,3 +123,22 @@ test "random clicks, keys and reloads break nothing" {
   set_time_limit(120s)
   open_tab("/").run_random_steps(40)
 }
+
+const style_sheets = embed "../styles/"
+
+// Stet draws its notices, such as that a save failed, outside `.app` and in colors of its own. A
+// test can't read a color from the page, so this reads the style sheets.
+test "every style names a class, so that none spoils Stet's notices" {
+  var too_wide = List<Text>()
+  for (_, sheet) in style_sheets {
+    for line in sheet.utf8_lossy().lines() {
+      (before, some(_)) = line.cut('{') else continue
+      selector = before.trim()
+      is_keyframe = selector is "from" | "to" or selector.ends_with("%")
+      if selector.starts_with("@") or is_keyframe { continue }
+      if not selector.cut_text(":not(").0.has('.') { too_wide.push(selector) }
+    }
+  }
+
+  expect too_wide == []
+}
