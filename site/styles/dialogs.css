@@ -1,6 +1,6 @@
 /* The dialogs. */
 
-dialog {
+:where(.app) dialog {
   background: var(--panel);
 }
 

@@ -10,11 +10,11 @@
   background: var(--abyss);
 }
 
-button:not(.primary, .danger, .plain, .ghost) {
+:where(.app) button:not(.primary, .danger, .plain, .ghost) {
   background: #1b4268;
 }
 
-button:not(.primary, .danger, .plain, .ghost):enabled:hover {
+:where(.app) button:not(.primary, .danger, .plain, .ghost):enabled:hover {
   background: #255683;
 }
 
