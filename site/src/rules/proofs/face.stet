@@ -1,5 +1,5 @@
-// The claim on Face and the code that sticks eyes on both use `are_apart`, so a slip in it would
-// pass. This says what it's for, in other words.
+// The claims on Face and the code that sticks eyes on both use `are_apart` and `has_room_for`, so a
+// slip in those would pass. This says what they're for, in other words.
 part of face
 
 spec fn is_inside(socket: Socket, x: Int, y: Int) -> Bool {
@@ -15,6 +15,34 @@ pub proof fn no_point_is_in_two_eyes(face: Face, earlier: Int, later: Int, x: In
   if is_inside(a, x, y) and is_inside(b, x, y) {
     triangle_inequality(x - a.x, y - a.y, a.radius, x - b.x, y - b.y, b.radius)
   }
+}
+
+// Whether both eyes hold the point between their middles that divides the way as their radii do.
+// Everything is scaled up, to keep that point whole.
+spec fn share_a_point(a: Socket, b: Socket) -> Bool {
+  scale = a.radius + b.radius
+  (x, y) = (a.x * b.radius + b.x * a.radius, a.y * b.radius + b.y * a.radius)
+  is_inside_scaled(a, scale, x, y) and is_inside_scaled(b, scale, x, y)
+}
+
+spec fn is_inside_scaled(socket: Socket, scale: Int, x: Int, y: Int) -> Bool {
+  (across, down, radius) = (x - socket.x * scale, y - socket.y * scale, socket.radius * scale)
+  across * across + down * down < radius * radius
+}
+
+pub proof fn only_an_overlap_shrinks_an_eye(face: Face, larger: Socket, wanted: Radius) {
+  require (face.fit(larger.x, larger.y, wanted)?.radius else 0) < larger.radius <= wanted
+  claim any eye in face.eyes { share_a_point(eye.socket, larger) }
+
+  prove every eye in face.eyes {
+    are_apart(eye.socket, larger) or share_a_point(eye.socket, larger)
+  } by {
+    near_eyes_share_a_point(eye.socket, larger)
+  }
+}
+
+proof fn near_eyes_share_a_point(a: Socket, b: Socket) {
+  claim are_apart(a, b) or share_a_point(a, b)
 }
 
 // If (a, b) is shorter than r, and (c, d) than s, then their ends are less than r + s apart.
