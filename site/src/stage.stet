@@ -69,9 +69,11 @@ task animate {
 }
 
 fn advance(seconds: F64) {
-  // The camera sees the pupils where this frame leaves them.
+  // The camera sees the pupils where this frame leaves them, on the figure that's hanging.
   claim any Toy.advance(moved) returned _ {
-    any camera.look_at(seen) returned _ { identical(seen.face, moved.face) }
+    any camera.look_at(seen) returned _ {
+      identical(seen.face, moved.face) and identical(seen.figure, old @figure)
+    }
   }
 
   grip = next_grip(seconds)

@@ -10,6 +10,8 @@ pub type Refusal = missed | crowded | out_of_eyes
 pub type Plan = stick(Socket) | peel(index: Int) | refuse(Refusal)
 
 pub fn plan_tap(face: Face, silhouette: Silhouette, spot: Vector, wanted: Radius) -> Plan {
+  claim if result is :stick(socket) { face.fit(socket.x, socket.y, wanted) == socket }
+
   if face.eye_at(spot) is some(index) { return :peel(index) }
   if not silhouette.covers(spot) { return :refuse(:missed) }
   if face.is_full() { return :refuse(:out_of_eyes) }
