@@ -36,13 +36,7 @@ pub proof fn only_an_overlap_shrinks_an_eye(face: Face, larger: Socket, wanted: 
 
   prove every eye in face.eyes {
     are_apart(eye.socket, larger) or share_a_point(eye.socket, larger)
-  } by {
-    near_eyes_share_a_point(eye.socket, larger)
   }
-}
-
-proof fn near_eyes_share_a_point(a: Socket, b: Socket) {
-  claim are_apart(a, b) or share_a_point(a, b)
 }
 
 // If (a, b) is shorter than r, and (c, d) than s, then their ends are less than r + s apart.
