@@ -69,3 +69,15 @@ pub fn sockets_in(tab: BrowserTab, picture: Str) -> List<List<F64>> {
     numbers_in(tab, "{picture} .eye:nth-child({i + 1} of .eye)", "transform")
   })
 }
+
+// Draws a stroke on the sketch pad, which has to be open.
+pub fn draw(tab: BrowserTab, points: [(F64, F64)]) {
+  for i, (x, y) in points {
+    tab.point_at(css("#pad"), x, y)
+    if i == 0 { tab.pointer_down() }
+  }
+
+  tab.pointer_up()
+}
+
+pub const box = [(-100.0, -70.0), (100.0, -70.0), (100.0, 70.0), (-100.0, 70.0), (-100.0, -60.0)]

@@ -1,7 +1,7 @@
 import json
 import random
 import test_tabs { BrowserTab, css, open_tab, wait }
-import ../helpers { Silence, numbers_in, stage, tap_at }
+import ../helpers { Silence, box, draw, numbers_in, stage, tap_at }
 import ../rules/doodle { most_points }
 import ../speaker { Speaker }
 
@@ -12,17 +12,6 @@ fn open_pad() -> BrowserTab {
   tab.click("Draw your own")
   tab
 }
-
-fn draw(tab: BrowserTab, points: [(F64, F64)]) {
-  for i, (x, y) in points {
-    tab.point_at(css("#pad"), x, y)
-    if i == 0 { tab.pointer_down() }
-  }
-
-  tab.pointer_up()
-}
-
-const box = [(-100.0, -70.0), (100.0, -70.0), (100.0, 70.0), (-100.0, 70.0), (-100.0, -60.0)]
 
 fn stroke_count(tab: BrowserTab) -> Int { tab.count(css("#pad .drawing")) }
 
