@@ -1,6 +1,9 @@
 // What has to be in sight together, whatever the window's size.
+import json
+import random
 import test_tabs { BoundingBox, BrowserTab, css, open_blank_tab, wait }
-import ./helpers { Silence, box, draw }
+import ./helpers { Silence, stage }
+import ./rules/doodle { most_points }
 import ./speaker { Speaker }
 
 with test_tabs, Speaker = Silence {}
@@ -54,4 +57,70 @@ test "on a phone that's on its side, the figure shows while an eye is added" {
   tab.click("Add an eye")
   expect tab.count(css("#stage .eye")) == 3
   expect is_within(tab.bounding_box(css("#stage .figure")), window_of(width, height))
+}
+
+// Windows from 568 by 320 up. A layout is tightest just beside a size where it changes, so these
+// have both sides of each of those, and then some at random.
+fn windows() -> List<(Int, Int)> {
+  var sizes = List<(Int, Int)>(), dice = random.new(1)
+  for width in [568, 703, 704, 1087, 1088] {
+    for height in [320, 575, 576, 639, 640, 703, 704, 1080] { sizes.push((width, height)) }
+  }
+
+  sizes + List.filled_by(12, _ => (568 + dice.below(1400), 320 + dice.below(500)))
+}
+
+fn is_all_in_sight(tab: BrowserTab, window: BoundingBox) -> Bool {
+  (dialog, pad, parts) =
+    (tab.bounding_box(css("dialog")), tab.bounding_box(css("#pad")), pad_parts(tab))
+
+  // A pointer's position is scaled by the pad's width, so the pad has to keep its shape.
+  pad.width > 280.0
+    and pad.height.is_near(pad.width * 0.75, 1.0)
+    and is_within(dialog, window)
+    and parts.all(part => is_within(part, dialog) and parts.count(it => it.overlaps(part)) == 1)
+}
+
+test "in any window, the pad and all that goes with it show at once, with either message" {
+  set_time_limit(120s)
+  tab = open_on(has_touch: true)
+  tab.click("Draw your own")
+  if each(false, true) {
+    points = json.encode(List.filled(most_points, (0, 0)))
+    tab.store(:local, "sketch", `{"strokes":[{"crayon":"red","points":` + points + "}]}")
+    expect tab.has_text(css("dialog"), "The crayons have run out.")
+  }
+
+  var cut_off = List<(Int, Int)>()
+  for (width, height) in windows() {
+    tab.resize(width, height)
+    if not is_all_in_sight(tab, window_of(width, height)) { cut_off.push((width, height)) }
+  }
+
+  expect cut_off == []
+}
+
+test "in any window that's on its side, the stage shows from the first eye tool to the last" {
+  set_time_limit(120s)
+  tab = open_on(has_touch: true)
+  tab.click("Add an eye")
+  var cut_off = Set<(Int, Int)>()
+  for (width, height) in windows().filter(((width, height)) => width > height) {
+    tab.resize(width, height)
+    window = window_of(width, height)
+
+    // The focus scrolls a control into sight, as a person would have to.
+    tab.focus("Sound")
+    for tool in ["Size of the next eye", "Undo"] {
+      tab.focus(tool)
+      shown = tab.bounding_boxes(css("#stage, .hint")) + [tab.bounding_box(tool)]
+      if not shown.all(part => is_within(part, window)) { cut_off.add((width, height)) }
+    }
+
+    box = tab.bounding_box(stage())
+    expect box.width > 150.0 and box.width.is_near(box.height, 1.0)
+    expect not tab.overflows_horizontally(css("html"))
+  }
+
+  expect cut_off == Set()
 }
