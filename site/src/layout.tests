@@ -41,6 +41,7 @@ test "on a phone that's on its side, all of the pad shows, and draws under the f
   tab.click("Draw your own")
   expect pad_parts(tab).all(part => is_within(part, window_of(width, height)))
 
+  wait(1s)
   tab.finger_down(css("#pad"), -250.0, 180.0)
   tab.finger_up()
   (pad, dot) = (tab.bounding_box(css("#pad")), tab.bounding_box(css("#pad .drawing")))
@@ -73,6 +74,8 @@ fn windows() -> List<(Int, Int)> {
 fn is_all_in_sight(tab: BrowserTab, window: BoundingBox) -> Bool {
   (dialog, pad, parts) =
     (tab.bounding_box(css("dialog")), tab.bounding_box(css("#pad")), pad_parts(tab))
+  tab.scroll_by(css("#pad"), 0.0, 100.0)
+  if tab.bounding_box(css("#pad")) != pad { return false }
 
   // A pointer's position is scaled by the pad's width, so the pad has to keep its shape.
   pad.width > 280.0
