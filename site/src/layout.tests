@@ -116,7 +116,10 @@ test "in any window that's on its side, the stage shows from the first eye tool 
     tab.focus("Sound")
     for tool in ["Size of the next eye", "Undo"] {
       tab.focus(tool)
-      shown = tab.bounding_boxes(css("#stage, .hint")) + [tab.bounding_box(tool)]
+
+      // A page scrolls by whole pixels, which can leave part of one below the window.
+      expect is_within(tab.bounding_box(tool), window_of(width, height + 1))
+      shown = tab.bounding_boxes(css("#stage, .hint"))
       if not shown.all(part => is_within(part, window)) { cut_off.add((width, height)) }
     }
 

@@ -23,6 +23,30 @@
     padding: 0.75rem;
   }
 
+  .tank {
+    height: auto;
+  }
+
+  .water {
+    aspect-ratio: 1;
+  }
+
+  .shelf {
+    grid-template-columns: repeat(6, minmax(0, 1fr));
+    gap: 0;
+  }
+
+  .shelf button {
+    font-size: 0.625rem;
+  }
+
+  .cards {
+    grid-template-columns: repeat(3, minmax(0, 1fr));
+  }
+}
+
+/* A phone, whichever way up, has a smaller title, print and buttons. */
+@media (width < 44rem), (height < 36rem) {
   .googly {
     display: inline;
     font-size: 2rem;
@@ -30,14 +54,6 @@
 
   .masthead .rest {
     font-size: 1.125rem;
-  }
-
-  .tank {
-    height: auto;
-  }
-
-  .water {
-    aspect-ratio: 1;
   }
 
   .latest {
@@ -53,22 +69,58 @@
     white-space: normal;
   }
 
-  .shelf {
-    grid-template-columns: repeat(6, minmax(0, 1fr));
-    gap: 0;
-  }
-
-  .shelf button {
-    font-size: 0.625rem;
-  }
-
   .controls button {
     padding-inline: 0.625rem;
     font-size: 0.875rem;
   }
+}
+
+/* On its side, the tank stays put, and everything else scrolls past it. */
+@media (orientation: landscape) and (height < 36rem), (orientation: landscape) and (width < 68rem) and (height < 44rem) {
+  .app {
+    grid-template: "masthead tank" auto "tools tank" auto "album tank" 1fr / clamp(14.5rem, 36%, 24rem) minmax(0, 1fr);
+    gap: 0.5rem;
+    height: auto;
+    min-height: 100dvh;
+    padding: 0.5rem;
+  }
+
+  .tools {
+    gap: 0.5rem;
+  }
+
+  .eye-buttons button {
+    padding-inline: 0.25rem;
+  }
+
+  .tank {
+    position: sticky;
+    top: 0.5rem;
+    height: calc(100dvh - 1rem);
+  }
+
+  .water {
+    aspect-ratio: auto;
+  }
+
+  .mood {
+    margin-bottom: 0.25rem;
+    font-size: 1.125rem;
+    line-height: 1.5rem;
+  }
+
+  .hint {
+    padding: 0.375rem 0.75rem 0.5rem;
+    font-size: 0.8125rem;
+    line-height: 1rem;
+  }
+
+  .shelf {
+    grid-template-columns: repeat(3, minmax(0, 1fr));
+  }
 
   .cards {
-    grid-template-columns: repeat(3, minmax(0, 1fr));
+    grid-template-columns: repeat(auto-fill, minmax(5.5rem, 1fr));
   }
 }
 
