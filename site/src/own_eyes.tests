@@ -1,0 +1,172 @@
+// Each figure keeps its own eyes.
+import json
+import test_tabs { BrowserTab, css, open_blank_tab, open_tab, wait }
+import ./helpers { Silence, box, draw, pose_of, sockets_in, stage, tap_at }
+import ./rules/plane { turned, vector }
+import ./speaker { Speaker }
+
+with test_tabs, Speaker = Silence {}
+
+const first_eyes: List<List<F64>> = [[-170.0, -50.0, 38.0], [-77.0, -62.0, 47.0]]
+
+fn eyes_in(tab: BrowserTab) -> List<List<F64>> { sockets_in(tab, "#stage") }
+
+fn eyes_on(tab: BrowserTab, creature: Str) -> List<List<F64>> {
+  tab.click(creature)
+  eyes_in(tab)
+}
+
+fn add_eyes(tab: BrowserTab, count: Int) -> List<List<F64>> {
+  for _ in 0..count { tab.click("Add an eye") }
+  expect eyes_in(tab).size == count
+  eyes_in(tab)
+}
+
+// Taps a spot of the figure, wherever it has swung to.
+fn stick(tab: BrowserTab, x: F64, y: F64, size: Int) {
+  tab.type("Size of the next eye", "{size}")
+  pose = pose_of(tab)
+  offset = turned(vector(x, y), pose.degrees.to_radians())
+  tap_at(tab, pose.x + offset.x, pose.y + offset.y)
+}
+
+// Opens the pad, works on it, and hangs the drawing up.
+fn hang_after(tab: BrowserTab, work: fn()) {
+  tab.click("Draw your own")
+  work()
+  tab.click("Hang it up")
+}
+
+// These make the box hang half as large.
+fn add_dots(tab: BrowserTab) {
+  draw(tab, [(-200.0, -140.0)])
+  draw(tab, [(200.0, 140.0)])
+}
+
+test "each creature has its own eyes after a reload, and Peel all off bares only one" {
+  tab = open_tab("/")
+  tab.click("Toast")
+  on_toast = add_eyes(tab, 3)
+  expect eyes_on(tab, "Teapot") == []
+  on_teapot = add_eyes(tab, 1)
+
+  tab.reload()
+  expect eyes_in(tab) == on_teapot and eyes_on(tab, "Barreleye") == first_eyes
+  expect eyes_on(tab, "Toast") == on_toast
+
+  tab.click("Peel all off")
+  expect eyes_on(tab, "Teapot") == on_teapot and eyes_on(tab, "Barreleye") == first_eyes
+  expect eyes_on(tab, "Toast") == []
+}
+
+test "an eye that was undone doesn't come back with its creature" {
+  tab = open_tab("/")
+  tab.click("Toast")
+  first = add_eyes(tab, 2)[0]
+  tab.click("Teapot")
+  tab.click("Undo")
+  tab.click("Undo")
+  expect tab.name_of(stage()) == "Toast on a spring, with 1 eye"
+  tab.click("Teapot")
+  expect eyes_on(tab, "Toast") == [first]
+}
+
+test "a creature has the same eyes in every tab" {
+  (one, other) = (open_tab("/"), open_tab("/"))
+  one.click("Octopus")
+  on_octopus = add_eyes(one, 4)
+  one.click("Angler")
+  on_angler = add_eyes(other, 1)
+  expect eyes_on(other, "Octopus") == on_octopus
+
+  for tab in [one, other, one, other] {
+    expect eyes_in(tab) == on_octopus and eyes_on(tab, "Angler") == on_angler
+    expect eyes_on(tab, "Octopus") == on_octopus
+    tab.reload()
+  }
+}
+
+test "a toy that was saved with just one figure opens with its eyes, and the others bare" {
+  sockets = [(-43, -16), (43, -16), (-85, -86), (1, -86), (-113, 26)]
+  eyes = sockets.map(((x, y)) => {
+    json.fill(
+      `{"socket":{"x":?,"y":?,"radius":40},"pupil":{"place":{"x":0,"y":0.4799},"roll":0}}`,
+      x,
+      y,
+    )
+  })
+
+  toy = `{"figure":{"creature":"teapot"},"face":{"eyes":[` + eyes.join(",") + "]}}"
+  tab = open_blank_tab()
+  tab.store(:local, "design", toy)
+  tab.store(:local, "album", "[{toy}]")
+  tab.visit("/")
+
+  five: List<List<F64>> = sockets.map(((x, y)) => [F64(x), F64(y), 40.0])
+  expect tab.name_of(stage()) == "Teapot on a spring, with 5 eyes" and eyes_in(tab) == five
+  expect eyes_on(tab, "Barreleye") == [] and eyes_on(tab, "Teapot") == five
+  expect sockets_in(tab, ".cards .boredom") == five and tab.stored(:local, "album") == "[{toy}]"
+}
+
+test "a doodle's eyes shrink with it when it's added to, and grow back" {
+  tab = open_tab("/")
+  hang_after(tab, () => draw(tab, box))
+  stick(tab, -60.0, 0.0, 40)
+  stick(tab, 60.0, 0.0, 40)
+  tab.click("Toast")
+  hang_after(tab, () => add_dots(tab))
+  expect eyes_in(tab) == [[-30.0, 0.0, 20.0], [30.0, 0.0, 20.0]]
+  expect tab.has_text(css(".hint"), "Drag to shake.")
+
+  hang_after(tab, () => for _ in 0..2 { tab.click(css("dialog button", text: "Undo")) })
+  expect eyes_in(tab) == [[-60.0, 0.0, 40.0], [60.0, 0.0, 40.0]]
+}
+
+test "a new doodle is bare, and Undo brings back the one that it replaced" {
+  tab = open_tab("/")
+  hang_after(tab, () => draw(tab, box))
+  on_box = add_eyes(tab, 2)
+  tab.click("Toast")
+  hang_after(tab, () => {
+    tab.click("Clear")
+    draw(tab, [(0.0, -90.0), (120.0, 80.0), (-120.0, 80.0), (-5.0, -80.0)])
+  })
+
+  expect tab.name_of(stage()) == "Your doodle on a spring, with 0 eyes"
+  tab.click("Undo")
+  expect tab.name_of(stage()) == "Toast on a spring, with 0 eyes"
+
+  // The box is the doodle again, even while it isn't hanging.
+  if each(false, true) {
+    tab.click("Undo")
+  } else {
+    hang_after(tab, () => {
+      tab.click("Clear")
+      draw(tab, box)
+    })
+  }
+
+  expect tab.name_of(stage()) == "Your doodle on a spring, with 2 eyes" and eyes_in(tab) == on_box
+}
+
+test "eyes that no longer fit a doodle are shrunk or come off, until Undo" {
+  tab = open_tab("/")
+  hang_after(tab, () => draw(tab, box))
+  stick(tab, 0.0, 0.0, 10)
+  stick(tab, 50.0, 0.0, 40)
+  stick(tab, -20.0, 0.0, 10)
+  paths = tab.count(css("#stage .drawing path"))
+  hang_after(tab, () => add_dots(tab))
+  expect eyes_in(tab) == [[0.0, 0.0, 10.0], [25.0, 0.0, 15.0]]
+  expect tab.texts(css(".hint")) == ["1 eye came off."]
+
+  if each(false, true) {
+    wait(4s)
+    expect tab.has_text(css(".hint"), "Drag to shake.")
+  }
+
+  tab.click("Undo")
+  expect eyes_in(tab) == [[0.0, 0.0, 10.0], [50.0, 0.0, 40.0], [-20.0, 0.0, 10.0]]
+  expect tab.count(css("#stage .drawing path")) == paths
+  expect tab.has_text(css(".hint"), "Drag to shake.")
+}
