@@ -1,5 +1,6 @@
 // Each figure keeps its own eyes.
 import json
+import random
 import test_tabs { BrowserTab, css, open_blank_tab, open_tab, wait }
 import ./helpers { Silence, box, draw, pose_of, sockets_in, stage, tap_at }
 import ./rules/plane { turned, vector }
@@ -169,4 +170,84 @@ test "eyes that no longer fit a doodle are shrunk or come off, until Undo" {
   expect eyes_in(tab) == [[0.0, 0.0, 10.0], [50.0, 0.0, 40.0], [-20.0, 0.0, 10.0]]
   expect tab.count(css("#stage .drawing path")) == paths
   expect tab.has_text(css(".hint"), "Drag to shake.")
+}
+
+// What the player expects: the figure that's hanging, and the eyes last seen on each.
+data Memory { hanging: Text, eyes: Map<Text, List<List<F64>>> }
+
+// The name that the hanging figure's eyes are remembered under.
+fn Memory.owner(self) -> Text { Sketch.from_name(@hanging)?.doodle else @hanging }
+
+fn Memory.eyes_now(self) -> List<List<F64>> { @eyes.get(@owner()) else [] }
+
+// The box with a nose is the box changed, at the same size. The flag is another doodle.
+table Sketch | doodle: Str | strokes: List<List<(Int, Int)>> {
+  plain_box  | "box"       | [corners]
+  with_nose  | "box"       | [corners, [(0, 0), (0, 20)]]
+  flag       | "flag"      | [[(0, 0), (200, 60), (0, 120), (0, 10)]]
+}
+
+const corners: List<(Int, Int)> = [(-100, -70), (100, -70), (100, 70), (-100, 70), (-100, -60)]
+
+type Step = pick(Text) | hang(Sketch) | add_eye | peel_all | undo | reload | switch_tabs
+
+fn hang_sketch(tab: BrowserTab, sketch: Sketch) {
+  strokes = sketch.strokes.map(points => json.fill(`{"crayon":"red","points":?}`, points))
+  tab.store(:local, "sketch", `{"strokes":[` + strokes.join(",") + "]}")
+  hang_after(tab, () => {})
+}
+
+test "whatever is done, in either of two tabs, a figure comes back with the eyes that it had" {
+  set_time_limit(120s)
+  steps: List<Step> = [
+    :pick("Barreleye"), :pick("Toast"), :pick("Teapot"), :hang(:plain_box), :hang(:with_nose),
+    :hang(:flag), :add_eye, :add_eye, :add_eye, :peel_all, :undo, :undo, :undo, :reload,
+    :switch_tabs,
+  ]
+
+  tabs = [open_tab("/"), open_tab("/")]
+  var memory = Memory { hanging: "Barreleye", eyes: Map() }, earlier = List<Memory>()
+  memory.eyes["Barreleye"] = first_eyes
+  var dice = random.new(each(1, 2, 3)), at = 0, last_to_change = 0
+  for _ in 0..90 {
+    (tab, before) = (tabs[at], copy memory)
+    match steps[dice.below(steps.size)] {
+      :pick(creature) => {
+        tab.click(creature)
+        memory.hanging = creature
+      }
+      :hang(sketch) => {
+        hang_sketch(tab, sketch)
+        memory.hanging = sketch.name
+        memory.eyes.retain((name, _) => name == sketch.doodle or not (name is "box" | "flag"))
+      }
+      :add_eye => {
+        tab.click("Add an eye")
+        memory.eyes.get_or_insert(memory.owner(), []).push(eyes_in(tab).last() else [])
+      }
+      :peel_all => if tab.is_enabled("Peel all off") {
+        tab.click("Peel all off")
+        memory.eyes[memory.owner()] = []
+      }
+      :undo => if at == last_to_change and earlier.pop() is some(version) {
+        tab.click("Undo")
+        memory = version
+        expect eyes_in(tab) == memory.eyes_now()
+        continue
+      }
+      :reload => {
+        tab.reload()
+        if at == last_to_change { earlier.clear() }
+      }
+      :switch_tabs => at = 1 - at
+    }
+
+    if memory != before {
+      if at != last_to_change { earlier.clear() }
+      earlier.push(before)
+      last_to_change = at
+    }
+
+    for it in tabs { expect eyes_in(it) == memory.eyes_now() }
+  }
 }
