@@ -251,3 +251,25 @@ test "whatever is done, in either of two tabs, a figure comes back with the eyes
     for it in tabs { expect eyes_in(it) == memory.eyes_now() }
   }
 }
+
+test "a tab that has missed another's work leaves the other figures' eyes alone" {
+  (tab, elsewhere) = (open_tab("/"), open_tab("/", browser: "another"))
+  tab.click("Add an eye")
+  elsewhere.click("Octopus")
+  on_octopus = add_eyes(elsewhere, 4)
+  tab.store(:local, "design", elsewhere.stored(:local, "design"), is_heard: false)
+
+  tab.click(each("Add an eye", "Peel all off", "Undo", "Toast", "Octopus"))
+  tab.reload()
+  expect eyes_on(tab, "Octopus") == on_octopus
+}
+
+test "with no room to save, each figure still keeps its eyes for this visit" {
+  tab = open_tab("/")
+  tab.click("Toast")
+  tab.set_storage_full(true)
+  on_toast = add_eyes(tab, 2)
+  tab.click("Teapot")
+  on_teapot = add_eyes(tab, 1)
+  expect eyes_on(tab, "Toast") == on_toast and eyes_on(tab, "Teapot") == on_teapot
+}

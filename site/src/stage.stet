@@ -3,21 +3,22 @@ import storage
 import ./camera
 import ./rattle
 import ./rules/body { Body, Grip, home }
-import ./rules/design { Design, first_design }
+import ./rules/design { Design }
 import ./rules/figure { Figure }
 import ./rules/plane { Vector, vector }
 import ./rules/press { Press }
 import ./rules/shake { Shake }
 import ./rules/toy { Toy }
+import ./rules/wardrobe { first_wardrobe }
 import ./workshop
 
 // Who has hold of the figure.
 type Hand = nobody | pointer(Press) | shaker(Shake)
 
-live saved = storage.slot("design", first_design, on.outside_change: follow_other_tab())
+live saved = storage.slot("design", first_wardrobe, on.outside_change: follow_other_tab())
 
-pub var figure = @saved.value.figure
-pub var toy = Toy { face: @saved.value.face, hook: @figure.hook() }
+pub var figure = @saved.value.hanging().figure
+pub var toy = Toy { face: @saved.value.hanging().face, hook: @figure.hook() }
 pub var is_slow = false
 var hand = Hand.nobody
 
@@ -27,17 +28,24 @@ pub live is_free = @hand is :nobody
 
 pub fn design() -> Design { Design { figure: @figure, face: @toy.face } }
 
-pub fn hang(next: Design) {
+// The answer gets hung and saved, so it has to be the newest, even in a tab that has missed a save.
+pub fn kept_for(figure: Figure) -> Design {
+  @saved.read_again()
+  @saved.value.kept_for(figure)
+}
+
+// `restored` goes back on its peg first, without being shown.
+pub fn hang(next: Design, restored: Design? = none) {
   claim camera.look_at(next) called
 
   show(next)
-  save(next)
+  save(next, restored)
   camera.look_at(next)
 }
 
 // There's one saved toy, so a tab that kept its own would save it over the other's work.
 fn follow_other_tab() {
-  show(@saved.value)
+  show(@saved.value.hanging())
   workshop.forget_changes()
 }
 
@@ -46,7 +54,13 @@ fn show(next: Design) {
   @toy.face = next.face
 }
 
-fn save(next: Design) { @saved.set(next) }
+// This starts from what's saved now, so it can't undo another tab's work on another figure.
+fn save(next: Design, restored: Design?) {
+  @saved.change(wardrobe => {
+    if restored is some(design) { wardrobe.hang(design) }
+    wardrobe.hang(next)
+  })
+}
 
 // A new figure falls onto the spring from above.
 fn drop_in(next: Figure) {

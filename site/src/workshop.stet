@@ -7,14 +7,18 @@ import ./rules/face { Face }
 import ./rules/figure { Figure }
 import ./rules/plane { Vector }
 import ./rules/sticking { Plan, Refusal, plan_anywhere, plan_tap }
+import ./rules/wardrobe { dressed }
 import ./stage
+
+// How things were before a change: what was hanging, and what was kept on the peg that it changed.
+data Before { hanging: Design, replaced: Design }
 
 pub var eye_radius: Radius = 40
 
 // Why the last tap did nothing, for a few seconds.
 pub var refusal: Refusal? = none
 
-var history = undo.History<Design>.new(max_steps: 100)
+var history = undo.History<Before>.new(max_steps: 100)
 
 pub live can_undo = @history.can_undo()
 live silhouette = Silhouette.of(stage.figure.parts())
@@ -53,18 +57,22 @@ pub fn peel_all() {
 }
 
 pub fn choose(figure: Figure) {
-  if figure != stage.figure { change_to(Design { figure }) }
+  if figure != stage.figure { change_to(dressed(figure, stage.kept_for(figure))) }
 }
 
 fn change_to(design: Design) {
   @refusal = none
-  @history.record(stage.design())
+  @history.record(before_hanging(design.figure))
   stage.hang(design)
 }
 
+fn before_hanging(figure: Figure) -> Before {
+  Before { hanging: stage.design(), replaced: stage.kept_for(figure) }
+}
+
 pub fn undo_change() {
-  var design = stage.design()
-  if @history.undo(edit design) { stage.hang(design) }
+  var before = before_hanging(stage.figure)
+  if @history.undo(edit before) { stage.hang(before.hanging, restored: before.replaced) }
 }
 
 pub fn forget_changes() { @history.clear() }

@@ -1,4 +1,4 @@
-// A figure with its eyes on. It's what Undo goes back to, and what lasts until the next visit.
+// A figure with its eyes on. It's what hangs on the spring, and what a snapshot shows.
 import json { Json }
 import ./eye { Socket }
 import ./face { Face }

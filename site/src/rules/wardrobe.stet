@@ -1,0 +1,43 @@
+// The eyes of every figure. It's what lasts until the next visit.
+import json { Json }
+import ./design { Design, first_design }
+import ./face { Face }
+import ./figure { Creature, Figure }
+
+// Each creature has a peg of its own, and all doodles share one.
+type Peg = creature(Creature) | doodle
+
+fn peg_of(figure: Figure) -> Peg {
+  match figure {
+    :creature(creature) => :creature(creature)
+    :doodle(_) => :doodle
+  }
+}
+
+// `figure` and `face` are what's hanging. They're saved as a Design's are, so a toy that was saved
+// as one reads as a wardrobe with nothing put away.
+pub type Wardrobe { figure: Figure, face: Face = Face(), put_away: List<Design> = [] }
+
+pub Wardrobe is Json
+
+pub const first_wardrobe = Wardrobe { figure: first_design.figure, face: first_design.face }
+
+pub fn Wardrobe.hanging(self) -> Design { Design { figure: @figure, face: @face } }
+
+// What was last hung on this figure's peg. If nothing was, it's the figure with no eyes.
+pub fn Wardrobe.kept_for(self, figure: Figure) -> Design {
+  if peg_of(@figure) == peg_of(figure) { return @hanging() }
+  @put_away.first_where(it => peg_of(it.figure) == peg_of(figure)) else Design { figure }
+}
+
+// Puts away what's hanging, unless `next` takes its peg.
+pub fn Wardrobe.hang(edit self, next: Design) {
+  @put_away = ([@hanging()] + @put_away).filter(it => peg_of(it.figure) != peg_of(next.figure))
+  @figure = next.figure
+  @face = next.face
+}
+
+// The design that `figure` hangs as, given what was kept for it.
+pub fn dressed(figure: Figure, kept: Design) -> Design {
+  if kept.figure == figure { kept } else { Design { figure } }
+}
