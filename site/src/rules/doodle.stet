@@ -102,12 +102,31 @@ fn Bounds.size(self) -> Vector { @high - @low }
 
 fn Bounds.middle(self) -> Vector { @low.mix(@high, 0.5) }
 
-// The strokes as they hang, centered on the figure's middle and scaled to fit.
-fn Doodle.hung_tracks(self) -> List<List<Vector>> {
+// The point of the pad that hangs at the figure's middle, and how much the drawing is enlarged.
+data Framing { middle: Vector, scale: F64 }
+
+fn Doodle.framing(self) -> Framing {
   bounds = Bounds.of(@strokes.flat_map(stroke => stroke.track()))
   size = bounds.size().max(hung_size / largest_scale)
-  scale = min(hung_size.x / size.x, hung_size.y / size.y)
-  @strokes.map(stroke => stroke.track().map(point => (point - bounds.middle()) * scale))
+  Framing { middle: bounds.middle(), scale: min(hung_size.x / size.x, hung_size.y / size.y) }
+}
+
+// The strokes as they hang, centered on the figure's middle and scaled to fit.
+fn Doodle.hung_tracks(self) -> List<List<Vector>> {
+  framing = @framing()
+  @strokes.map(stroke => stroke.track().map(point => (point - framing.middle) * framing.scale))
+}
+
+pub fn Doodle.is_version_of(self, other: Doodle) -> Bool {
+  @strokes.first() == other.strokes.first()
+}
+
+// What hung at a spot of one doodle hangs at `spot * scale + shift` on another.
+pub data Zoom { scale: F64, shift: Vector }
+
+pub fn Doodle.zoom_to(self, other: Doodle) -> Zoom {
+  (from, to) = (@framing(), other.framing())
+  Zoom { scale: to.scale / from.scale, shift: (from.middle - to.middle) * to.scale }
 }
 
 // Even a flat doodle's hook is well above its middle, or it wouldn't hang upright.

@@ -3,6 +3,7 @@ import json { Json }
 import ./design { Design, first_design }
 import ./face { Face }
 import ./figure { Creature, Figure }
+import ./refitting { refitted }
 
 // Each creature has a peg of its own, and all doodles share one.
 type Peg = creature(Creature) | doodle
@@ -39,5 +40,10 @@ pub fn Wardrobe.hang(edit self, next: Design) {
 
 // The design that `figure` hangs as, given what was kept for it.
 pub fn dressed(figure: Figure, kept: Design) -> Design {
-  if kept.figure == figure { kept } else { Design { figure } }
+  if kept.figure == figure { return kept }
+  if kept.figure is :doodle(before) and figure is :doodle(after) and after.is_version_of(before) {
+    return Design { figure, face: refitted(kept.face, before, after) }
+  }
+
+  Design { figure }
 }

@@ -1,0 +1,33 @@
+import ./doodle { Crayon, Doodle, Stroke }
+import ./eye { Socket }
+import ./plane { vector }
+
+// Each stroke is a dot, some way across the pad.
+fn dots(strokes: [(Crayon, F64)]) -> Figure {
+  :doodle(Doodle { strokes: strokes.map(((crayon, x)) => Stroke(crayon, vector(x, 0.0))) })
+}
+
+const one_eye = Face([Socket { x: 0, y: 0, radius: 40 }])
+
+test "a drawing is the last doodle changed only if its first stroke is the same" {
+  kept = Design { figure: dots([(:red, 0.0), (:red, 1.0), (:red, -1.0)]), face: one_eye }
+  expect dressed(dots([(:red, 0.0)]), kept).face == one_eye
+  expect dressed(dots([(:green, 0.0), (:red, 1.0), (:red, -1.0)]), kept).face == Face()
+  expect dressed(dots([(:red, 1.0), (:red, 0.0), (:red, -1.0)]), kept).face == Face()
+}
+
+// A tap at the very edge can be rounded to a spot that's just off the figure.
+test "an unchanged doodle keeps even an eye that's off the figure" {
+  kept = Design { figure: dots([(:red, 0.0)]), face: Face([Socket { x: 21, y: 0, radius: 40 }]) }
+  expect dressed(kept.figure, kept) == kept
+}
+
+test "only one doodle is ever saved" {
+  var wardrobe = first_wardrobe
+  for x in 0..5 {
+    wardrobe.hang(Design { figure: dots([(:red, F64(x))]) })
+    wardrobe.hang(Design { figure: :creature(:toast) })
+  }
+
+  expect wardrobe.put_away.map(it => it.figure) == [dots([(:red, 4.0)]), :creature(:barreleye)]
+}
