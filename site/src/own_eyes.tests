@@ -134,6 +134,7 @@ test "a new doodle is bare, and Undo brings back the one that it replaced" {
   })
 
   expect tab.name_of(stage()) == "Your doodle on a spring, with 0 eyes"
+  expect tab.texts(css(".hint")) == ["Tap the figure to stick on an eye."]
   tab.click("Undo")
   expect tab.name_of(stage()) == "Toast on a spring, with 0 eyes"
 
@@ -272,4 +273,31 @@ test "with no room to save, each figure still keeps its eyes for this visit" {
   tab.click("Teapot")
   on_teapot = add_eyes(tab, 1)
   expect eyes_on(tab, "Toast") == on_toast and eyes_on(tab, "Teapot") == on_teapot
+}
+
+test "the page counts the eyes that came off, even if none is left" {
+  tab = open_tab("/")
+  hang_sketch(tab, :plain_box)
+  hang_after(tab, () => add_dots(tab))
+  stick(tab, -250.0, -175.0, 20)
+  stick(tab, 250.0, 175.0, 20)
+  hang_sketch(tab, :plain_box)
+  expect eyes_in(tab) == [] and tab.texts(css(".hint")) == ["2 eyes came off."]
+}
+
+test "a doodle's snapshot stays as it was when the doodle is changed, bared or replaced" {
+  tab = open_tab("/")
+  hang_sketch(tab, :plain_box)
+  on_box = add_eyes(tab, 2)
+  tab.click("Shake")
+  wait(2s)
+  before = tab.stored(:local, "album")
+
+  // No time passes from here on, so the pupils strike no better pose.
+  hang_after(tab, () => add_dots(tab))
+  expect eyes_in(tab).size == 2 and eyes_in(tab) != on_box
+  tab.click("Peel all off")
+  hang_sketch(tab, :flag)
+  for _ in 0..3 { tab.click("Undo") }
+  expect before?.contains("doodle") == true and tab.stored(:local, "album") == before
 }

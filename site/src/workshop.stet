@@ -7,16 +7,18 @@ import ./rules/face { Face }
 import ./rules/figure { Figure }
 import ./rules/plane { Vector }
 import ./rules/sticking { Plan, Refusal, plan_anywhere, plan_tap }
-import ./rules/wardrobe { dressed }
+import ./rules/wardrobe { outfit_for }
 import ./stage
+
+pub type Notice = refused(Refusal) | came_off(count: Int)
 
 // How things were before a change: what was hanging, and what was kept on the peg that it changed.
 data Before { hanging: Design, replaced: Design }
 
 pub var eye_radius: Radius = 40
 
-// Why the last tap did nothing, for a few seconds.
-pub var refusal: Refusal? = none
+// Why the last tap did nothing, or how many eyes a changed doodle has lost, for a few seconds.
+pub var notice: Notice? = none
 
 var history = undo.History<Before>.new(max_steps: 100)
 
@@ -38,18 +40,18 @@ fn carry_out(plan: Plan) {
   match plan {
     :stick(socket) => _ = face.stick(socket)
     :peel(index) => face.peel(index)
-    :refuse(reason) => return explain(reason)
+    :refuse(reason) => return explain(:refused(reason))
   }
 
   change_to(Design { figure: stage.figure, face })
 }
 
-action explain(reason: Refusal) {
+action explain(news: Notice) {
   restart if running
 
-  @refusal = reason
+  @notice = news
   await sleep(3s)
-  @refusal = none
+  @notice = none
 }
 
 pub fn peel_all() {
@@ -57,11 +59,15 @@ pub fn peel_all() {
 }
 
 pub fn choose(figure: Figure) {
-  if figure != stage.figure { change_to(dressed(figure, stage.kept_for(figure))) }
+  if figure == stage.figure { return }
+
+  outfit = outfit_for(figure, stage.kept_for(figure))
+  change_to(Design { figure, face: outfit.face })
+  if outfit.came_off > 0 { explain(:came_off(outfit.came_off)) }
 }
 
 fn change_to(design: Design) {
-  @refusal = none
+  @notice = none
   @history.record(before_hanging(design.figure))
   stage.hang(design)
 }
@@ -72,7 +78,10 @@ fn before_hanging(figure: Figure) -> Before {
 
 pub fn undo_change() {
   var before = before_hanging(stage.figure)
-  if @history.undo(edit before) { stage.hang(before.hanging, restored: before.replaced) }
+  if not @history.undo(edit before) { return }
+
+  if @notice is :came_off(_) { @notice = none }
+  stage.hang(before.hanging, restored: before.replaced)
 }
 
 pub fn forget_changes() { @history.clear() }

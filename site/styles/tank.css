@@ -122,7 +122,7 @@
   text-wrap: balance;
 }
 
-.hint.refused {
+.hint.notice {
   color: var(--sun);
 }
 

@@ -38,12 +38,16 @@ pub fn Wardrobe.hang(edit self, next: Design) {
   @face = next.face
 }
 
-// The design that `figure` hangs as, given what was kept for it.
-pub fn dressed(figure: Figure, kept: Design) -> Design {
-  if kept.figure == figure { return kept }
+// `came_off` counts the eyes that a changed doodle has lost.
+pub data Outfit { face: Face, came_off: Int = 0 }
+
+// The eyes that `figure` hangs with, given what was kept for it.
+pub fn outfit_for(figure: Figure, kept: Design) -> Outfit {
+  if kept.figure == figure { return Outfit { face: kept.face } }
   if kept.figure is :doodle(before) and figure is :doodle(after) and after.is_version_of(before) {
-    return Design { figure, face: refitted(kept.face, before, after) }
+    face = refitted(kept.face, before, after)
+    return Outfit { came_off: kept.face.eyes.size - face.eyes.size, face }
   }
 
-  Design { figure }
+  Outfit { face: Face() }
 }

@@ -87,9 +87,11 @@ table explanation(refusal: Refusal) -> Str {
 }
 
 pub view Hint() {
-  <p class="hint" class.refused={workshop.refusal is not none} role="status">
-    if workshop.refusal is some(refusal) {
+  <p class="hint" class.notice={workshop.notice is not none} role="status">
+    if workshop.notice is :refused(refusal) {
       {explanation(refusal)}
+    } else if workshop.notice is :came_off(count) {
+      "{count.with_noun("eye", "eyes")} came off."
     } else if stage.toy.face.eyes.is_empty() {
       "Tap the figure to stick on an eye."
     } else {
