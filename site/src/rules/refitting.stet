@@ -1,7 +1,7 @@
 // How eyes follow a doodle that has been changed.
 import ./doodle { Doodle, Zoom }
 import ./drawing { Silhouette }
-import ./eye { Coordinate, Socket, largest_radius, smallest_radius }
+import ./eye { Coordinate, Eye, Socket, largest_radius, smallest_radius }
 import ./face { Face }
 
 // The eyes that were on `before`, for `after`. Any that don't fit are left off.
@@ -24,6 +24,22 @@ fn zoomed(socket: Socket, zoom: Zoom) -> Socket? {
 
 // Each eye in turn gets the room that the earlier ones have left.
 fn put_back(sockets: [Socket], silhouette: Silhouette) -> Face {
+  // No eye is made up, moved, enlarged or left in the water, and only an earlier one shrinks it.
+  claim every i, eye in result.eyes {
+    any wanted in sockets {
+      is_shrunk_from(eye.socket, wanted)
+        and silhouette.covers(wanted.middle())
+        and (eye.socket.radius == wanted.radius or is_hemmed_in(eye.socket, result.eyes[..i]))
+    }
+  }
+
+  // No eye's spot on the figure is left empty if even the smallest would go there.
+  claim every wanted in sockets {
+    not silhouette.covers(wanted.middle())
+      or result.is_full()
+      or result.fit(wanted.x, wanted.y, smallest_radius) is none
+  }
+
   var face = Face()
   for wanted in sockets {
     if not silhouette.covers(wanted.middle()) { continue }
@@ -31,4 +47,17 @@ fn put_back(sockets: [Socket], silhouette: Silhouette) -> Face {
   }
 
   face
+}
+
+spec fn is_shrunk_from(socket: Socket, wanted: Socket) -> Bool {
+  socket.x == wanted.x and socket.y == wanted.y and socket.radius <= wanted.radius
+}
+
+// Whether the next size up would overlap one of these.
+spec fn is_hemmed_in(socket: Socket, others: [Eye]) -> Bool {
+  any other in others {
+    (across, down) = (other.socket.x - socket.x, other.socket.y - socket.y)
+    radii = other.socket.radius + socket.radius + 1
+    across * across + down * down < radii * radii
+  }
 }

@@ -1,6 +1,7 @@
 // The eyes of every figure. It's what lasts until the next visit.
 import json { Json }
 import ./design { Design, first_design }
+import ./doodle { Doodle }
 import ./face { Face }
 import ./figure { Creature, Figure }
 import ./refitting { refitted }
@@ -27,12 +28,23 @@ pub fn Wardrobe.hanging(self) -> Design { Design { figure: @figure, face: @face 
 
 // What was last hung on this figure's peg. If nothing was, it's the figure with no eyes.
 pub fn Wardrobe.kept_for(self, figure: Figure) -> Design {
+  claim if figure is :creature(_) { result.figure == figure } else { result.figure is :doodle(_) }
+
   if peg_of(@figure) == peg_of(figure) { return @hanging() }
   @put_away.first_where(it => peg_of(it.figure) == peg_of(figure)) else Design { figure }
 }
 
 // Puts away what's hanging, unless `next` takes its peg.
 pub fn Wardrobe.hang(edit self, next: Design) {
+  claim identical(@hanging(), next) and identical(@kept_for(next.figure), next)
+
+  // No other figure's eyes change, except that one doodle replaces another.
+  claim every other: Figure {
+    other == next.figure
+      or (other is :doodle(_) and next.figure is :doodle(_))
+      or identical(@kept_for(other), old @kept_for(other))
+  }
+
   @put_away = ([@hanging()] + @put_away).filter(it => peg_of(it.figure) != peg_of(next.figure))
   @figure = next.figure
   @face = next.face
@@ -43,6 +55,15 @@ pub data Outfit { face: Face, came_off: Int = 0 }
 
 // The eyes that `figure` hangs with, given what was kept for it.
 pub fn outfit_for(figure: Figure, kept: Design) -> Outfit {
+  claim if kept.figure == figure { identical(result, Outfit { face: kept.face }) }
+  claim if kept.figure is :doodle(before) and figure is :doodle(after) {
+    if after.strokes.first() == before.strokes.first() {
+      result.face.eyes.size + result.came_off == kept.face.eyes.size
+    } else {
+      result.face.eyes.is_empty() and result.came_off == 0
+    }
+  }
+
   if kept.figure == figure { return Outfit { face: kept.face } }
   if kept.figure is :doodle(before) and figure is :doodle(after) and after.is_version_of(before) {
     face = refitted(kept.face, before, after)
