@@ -2,7 +2,12 @@ import json
 import random
 import test_tabs { BrowserTab, css, open_tab, wait }
 import ../helpers { Silence, box, draw, numbers_in, stage, tap_at }
+import ../rules/design { Design }
 import ../rules/doodle { most_points }
+import ../rules/eye { Socket }
+import ../rules/face { Face }
+import ../rules/figure { Creature }
+import ../rules/wardrobe { first_wardrobe }
 import ../speaker { Speaker }
 
 with test_tabs, Speaker = Silence {}
@@ -79,15 +84,19 @@ test "the pad says when the crayons have run out, and takes no more" {
   expect stroke_count(tab) == 1 and tab.has_text(css("dialog"), "The crayons have run out.")
 }
 
-test "the largest doodle, with every eye on it, is shaken into an album that fits in storage" {
-  set_time_limit(120s)
-  spiral = List.filled_by(most_points, i => {
+fn spiral_sketch(size: Int) -> Text {
+  spiral = List.filled_by(size, i => {
     (angle, radius) = (F64(i) * 0.04, 200.0 - F64(i) * 0.01)
     ((angle.cos() * radius).to_int_clamped(), (angle.sin() * radius).to_int_clamped())
   })
 
+  `{"strokes":[{"crayon":"red","points":` + json.encode(spiral) + "}]}"
+}
+
+test "the largest doodle, with every eye on it, is shaken into an album that fits in storage" {
+  set_time_limit(120s)
   tab = open_pad()
-  tab.store(:local, "sketch", `{"strokes":[{"crayon":"red","points":` + json.encode(spiral) + "}]}")
+  tab.store(:local, "sketch", spiral_sketch(most_points))
   tab.click("Hang it up")
   tab.type("Size of the next eye", "20")
   for _ in 0..30 { tab.click("Add an eye") }
@@ -97,6 +106,30 @@ test "the largest doodle, with every eye on it, is shaken into an album that fit
 
   // A browser has about 5 MB, and the album may need twelve snapshots like this design.
   expect 20_000 < (tab.stored(:local, "design") else "").size < 50_000
+}
+
+test "thirty eyes follow the largest doodle, and the other figures keep theirs" {
+  set_time_limit(120s)
+  face =
+    Face(List.filled_by(30, i => Socket { x: i % 6 * 40 - 100, y: i / 6 * 40 - 80, radius: 20 }))
+  sketch = spiral_sketch(most_points - 1)
+  var wardrobe = first_wardrobe
+  wardrobe.hang(Design { figure: :doodle(json.decode<Doodle>(sketch)), face })
+  for creature in Creature.all { wardrobe.hang(Design { figure: :creature(creature), face }) }
+
+  tab = open_pad()
+  tab.store(:local, "design", json.encode(wardrobe))
+  tab.store(:local, "sketch", sketch)
+  draw(tab, [(270.0, 205.0)])
+  tab.click("Hang it up")
+  tab.reload()
+  expect tab.name_of(stage()) == "Your doodle on a spring, with 30 eyes"
+  for creature in Creature.all {
+    tab.click(creature.title)
+    expect tab.count(css("#stage .eye")) == 30
+  }
+
+  expect (tab.stored(:local, "design") else "").size < 100_000
 }
 
 test "a drawing that was cleared by mistake can be got back after the pad has been closed" {
