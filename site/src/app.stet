@@ -24,8 +24,8 @@ with Speaker = WebAudio {}, Accelerometer = DeviceMotion {}
 // The album is emptied only after a yes to that very question.
 claim before camera.empty_album() { dialog.confirm("Empty the album?") returned true }
 
-// The saved album changes only by an offer or by that emptying. The three saves here are one line
-// each, and set slots of their own. The last is an opt-out, which counts as able to do anything.
+// The saved album changes only by an offer or by that emptying. The three saves here are short,
+// and set slots of their own. The last is an opt-out, which counts as able to do anything.
 claim never uses Storage.set except [
   camera.keep,
   camera.empty_album,
