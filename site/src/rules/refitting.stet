@@ -35,13 +35,15 @@ fn put_back(sockets: [Socket], silhouette: Silhouette) -> Face {
 
   // No eye's spot on the figure is left empty if even the smallest would go there.
   claim every wanted in sockets {
-    not silhouette.covers(wanted.middle())
-      or result.is_full()
-      or result.fit(wanted.x, wanted.y, smallest_radius) is none
+    not silhouette.covers(wanted.middle()) or is_taken(wanted, result)
   }
 
   var face = Face()
-  for wanted in sockets {
+  for at, wanted in sockets {
+    invariant every done in sockets[..at] {
+      not silhouette.covers(done.middle()) or is_taken(done, face)
+    }
+
     if not silhouette.covers(wanted.middle()) { continue }
     if face.fit(wanted.x, wanted.y, wanted.radius) is some(socket) { _ = face.stick(socket) }
   }
@@ -60,4 +62,8 @@ spec fn is_hemmed_in(socket: Socket, others: [Eye]) -> Bool {
     radii = other.socket.radius + socket.radius + 1
     across * across + down * down < radii * radii
   }
+}
+
+spec fn is_taken(spot: Socket, face: Face) -> Bool {
+  face.is_full() or face.fit(spot.x, spot.y, smallest_radius) is none
 }
