@@ -13,11 +13,11 @@ pub live album = Album.of(@saved.value)
 pub var latest: Catch? = none
 
 pub fn look_at(design: Design) {
-  claim if read_eyes(design.face.eyes) is some(reading) and (old @album).wants(reading) {
+  claim if read_eyes(design.crowd.eyes) is some(reading) and (old @album).wants(reading) {
     keep(design) called
   }
 
-  reading = read_eyes(design.face.eyes) else return
+  reading = read_eyes(design.crowd.eyes) else return
   if not @album.wants(reading) { return }
 
   is_first = not @album.entries.has(reading.expression)

@@ -2,7 +2,7 @@ import json
 import test_tabs { BrowserTab, becomes_true, css, open_blank_tab, open_tab, wait }
 import ./helpers { Silence, numbers_in, open_still, open_with_album, pupils_in, tap_at }
 import ./rules/eye { Socket }
-import ./rules/face { Face }
+import ./rules/crowd { Crowd }
 import ./rules/poses { snapshot_of }
 import ./speaker { Speaker }
 
@@ -112,7 +112,7 @@ test "a catch by thirty eyes changes one snapshot of a full album, and no other"
   tab.store(:local, "album", json.encode(full))
   tab.store(:local, "design", json.encode(Design {
     figure: :creature(:teapot),
-    face: Face(sockets),
+    crowd: Crowd(sockets),
   }))
 
   tab.visit("/")
@@ -120,7 +120,7 @@ test "a catch by thirty eyes changes one snapshot of a full album, and no other"
 
   wait(3s)
   now = json.decode<List<Design>>(tab.stored(:local, "album") else "")
-  expect now[0].face.eyes.size == 30 and now[1..] == full[1..]
+  expect now[0].crowd.eyes.size == 30 and now[1..] == full[1..]
 }
 
 test "two tabs that are shaken at once fill one album" {

@@ -1,6 +1,6 @@
 // The sound of the pupils hitting their rims.
 import storage
-import ./rules/face { Clack }
+import ./rules/crowd { Clack }
 import ./speaker { Speaker }
 
 const loudest = 0.2

@@ -18,7 +18,7 @@ type Hand = nobody | pointer(Press) | shaker(Shake)
 live saved = storage.slot("design", first_wardrobe, on.outside_change: follow_other_tab())
 
 pub var figure = @saved.value.hanging().figure
-pub var toy = Toy { face: @saved.value.hanging().face, hook: @figure.hook() }
+pub var toy = Toy { crowd: @saved.value.hanging().crowd, hook: @figure.hook() }
 pub var is_slow = false
 var hand = Hand.nobody
 
@@ -26,7 +26,7 @@ pub live is_dragging = @hand is :pointer(press) and press.is_drag
 
 pub live is_free = @hand is :nobody
 
-pub fn design() -> Design { Design { figure: @figure, face: @toy.face } }
+pub fn design() -> Design { Design { figure: @figure, crowd: @toy.crowd } }
 
 // The answer gets hung and saved, so it has to be the newest, even in a tab that has missed a save.
 pub fn kept_for(figure: Figure) -> Design {
@@ -51,7 +51,7 @@ fn follow_other_tab() {
 
 fn show(next: Design) {
   if next.figure != @figure { drop_in(next.figure) }
-  @toy.face = next.face
+  @toy.crowd = next.crowd
 }
 
 // This starts from what's saved now, so it can't undo another tab's work on another figure.
@@ -86,7 +86,7 @@ fn advance(seconds: F64) {
   // The camera sees the pupils where this frame leaves them, on the figure that's hanging.
   claim any Toy.advance(moved) returned _ {
     any camera.look_at(seen) returned _ {
-      identical(seen.face, moved.face) and identical(seen.figure, old @figure)
+      identical(seen.crowd, moved.crowd) and identical(seen.figure, old @figure)
     }
   }
 

@@ -3,7 +3,7 @@ import extra/undo
 import ./rules/design { Design }
 import ./rules/drawing { Silhouette }
 import ./rules/eye { Radius }
-import ./rules/face { Face }
+import ./rules/crowd { Crowd }
 import ./rules/figure { Figure }
 import ./rules/plane { Vector }
 import ./rules/sticking { Plan, Refusal, plan_anywhere, plan_tap }
@@ -27,23 +27,23 @@ live silhouette = Silhouette.of(stage.figure.parts())
 
 pub fn set_eye_radius(radius: Radius) { @eye_radius = radius }
 
-pub fn plan_at(spot: Vector) -> Plan { plan_tap(stage.toy.face, @silhouette, spot, @eye_radius) }
+pub fn plan_at(spot: Vector) -> Plan { plan_tap(stage.toy.crowd, @silhouette, spot, @eye_radius) }
 
 pub fn tap(spot: Vector) { carry_out(plan_at(spot)) }
 
 pub fn add_eye() {
-  carry_out(plan_anywhere(stage.toy.face, @silhouette, stage.figure.brow(), @eye_radius))
+  carry_out(plan_anywhere(stage.toy.crowd, @silhouette, stage.figure.brow(), @eye_radius))
 }
 
 fn carry_out(plan: Plan) {
-  var face = copy stage.toy.face
+  var crowd = copy stage.toy.crowd
   match plan {
-    :stick(socket) => _ = face.stick(socket)
-    :peel(index) => face.peel(index)
+    :stick(socket) => _ = crowd.stick(socket)
+    :peel(index) => crowd.peel(index)
     :refuse(reason) => return explain(:refused(reason))
   }
 
-  change_to(Design { figure: stage.figure, face })
+  change_to(Design { figure: stage.figure, crowd })
 }
 
 action explain(news: Notice) {
@@ -55,14 +55,16 @@ action explain(news: Notice) {
 }
 
 pub fn peel_all() {
-  if not stage.toy.face.eyes.is_empty() { change_to(Design { figure: stage.figure, face: Face() }) }
+  if not stage.toy.crowd.eyes.is_empty() {
+    change_to(Design { figure: stage.figure, crowd: Crowd() })
+  }
 }
 
 pub fn choose(figure: Figure) {
   if figure == stage.figure { return }
 
   outfit = outfit_for(figure, stage.kept_for(figure))
-  change_to(Design { figure, face: outfit.face })
+  change_to(Design { figure, crowd: outfit.crowd })
   if outfit.came_off > 0 { explain(:came_off(outfit.came_off)) }
 }
 

@@ -9,7 +9,7 @@ pub data Entry { snapshot: Design, strength: Strength }
 // strength are those of the pupils in its own snapshot.
 pub type Album { pub readonly entries: Map<Expression, Entry> }
   claim every expression, entry in @entries {
-    read_eyes(entry.snapshot.face.eyes) == Reading { expression, strength: entry.strength }
+    read_eyes(entry.snapshot.crowd.eyes) == Reading { expression, strength: entry.strength }
   }
   // Nobody loses an expression that they've caught, or has it swapped for a weaker one. This binds
   // every method that changes an album, even one that's added later.
@@ -19,7 +19,7 @@ pub type Album { pub readonly entries: Map<Expression, Entry> }
 
 // Only the snapshots are saved. Their names and strengths are worked out again from their pupils.
 pub fn Album.of(snapshots: [Design]) -> Album {
-  claim every snapshot in snapshots { result.is_at_least(read_eyes(snapshot.face.eyes)) }
+  claim every snapshot in snapshots { result.is_at_least(read_eyes(snapshot.crowd.eyes)) }
   claim every _, entry in result.entries {
     any snapshot in snapshots { identical(entry.snapshot, snapshot) }
   }
@@ -60,7 +60,7 @@ spec fn Album.is_at_least(self, seen: Reading?) -> Bool {
 
 // Keeps the snapshot if it's the strongest of its kind so far. In a tie, the older one stays.
 pub fn Album.offer(edit self, snapshot: Design) {
-  spec seen = read_eyes(snapshot.face.eyes)
+  spec seen = read_eyes(snapshot.crowd.eyes)
   claim @is_at_least(seen)
   claim if old @is_at_least(seen) { identical(self, old self) }
   claim every expression: Expression {
@@ -71,7 +71,7 @@ pub fn Album.offer(edit self, snapshot: Design) {
     }
   }
 
-  reading = read_eyes(snapshot.face.eyes) else return
+  reading = read_eyes(snapshot.crowd.eyes) else return
   if @wants(reading) {
     @entries[reading.expression] = Entry { snapshot, strength: reading.strength }
   }
@@ -92,8 +92,8 @@ pub fn with_offer(saved: [Design], offered: Design) -> List<Design> {
   // There's one example to a name.
   claim every later in 0..result.size {
     every earlier in 0..later {
-      read_eyes(result[earlier].face.eyes)?.expression
-        != read_eyes(result[later].face.eyes)?.expression
+      read_eyes(result[earlier].crowd.eyes)?.expression
+        != read_eyes(result[later].crowd.eyes)?.expression
     }
   }
 
@@ -104,9 +104,9 @@ pub fn with_offer(saved: [Design], offered: Design) -> List<Design> {
 
 // Whether the list has an example of this snapshot's expression that's at least as strong.
 spec fn does_justice(snapshots: [Design], snapshot: Design) -> Bool {
-  reading = read_eyes(snapshot.face.eyes) else return true
+  reading = read_eyes(snapshot.crowd.eyes) else return true
   any kept in snapshots {
-    read_eyes(kept.face.eyes) is some(it)
+    read_eyes(kept.crowd.eyes) is some(it)
       and it.expression == reading.expression
       and it.strength >= reading.strength
   }

@@ -1,14 +1,14 @@
 // A figure with its eyes on. It's what hangs on the spring, and what a snapshot shows.
 import json { Json }
 import ./eye { Socket }
-import ./face { Face }
+import ./crowd { Crowd }
 import ./figure { Figure }
 
-pub data Design { figure: Figure, face: Face = Face() }
+pub data Design { figure: Figure, crowd: Crowd = Crowd() }
 
-pub Design is Json
+pub Design is Json { crowd as "face" }
 
 pub const first_design = Design {
   figure: :creature(:barreleye),
-  face: Face([Socket { x: -170, y: -50, radius: 38 }, Socket { x: -77, y: -62, radius: 47 }]),
+  crowd: Crowd([Socket { x: -170, y: -50, radius: 38 }, Socket { x: -77, y: -62, radius: 47 }]),
 }

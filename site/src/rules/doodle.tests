@@ -1,6 +1,6 @@
 import json
 import ./drawing { Silhouette }
-import ./face { Face }
+import ./crowd { Crowd }
 import ./sticking { plan_anywhere }
 
 fn stroke_through(points: [(Int, Int)]) -> Stroke {
@@ -36,7 +36,7 @@ test "any doodle, even a dot, is tied to its hook and takes an eye" (
   doodle = Doodle { strokes: [stroke_through(([start] + rest).map(((x, y)) => (Int(x), Int(y))))] }
   silhouette = Silhouette.of(doodle.hung_parts())
   expect silhouette.covers(doodle.hook())
-  expect plan_anywhere(Face(), silhouette, doodle.brow(), 40) is :stick(_)
+  expect plan_anywhere(Crowd(), silhouette, doodle.brow(), 40) is :stick(_)
 }
 
 test "a saved stroke is refused if it has no points" {
@@ -52,12 +52,12 @@ fn square(x: Int, y: Int, half: Int) -> Stroke {
 test "Add an eye finds the room at the far end of a caterpillar" {
   doodle = Doodle { strokes: [square(-210, 0, 40), square(0, 0, 30), square(220, 0, 30)] }
   silhouette = Silhouette.of(doodle.hung_parts())
-  var face = Face()
+  var crowd = Crowd()
   for _ in 0..3 {
-    if plan_anywhere(face, silhouette, doodle.brow(), 120) is :stick(socket) {
-      _ = face.stick(socket)
+    if plan_anywhere(crowd, silhouette, doodle.brow(), 120) is :stick(socket) {
+      _ = crowd.stick(socket)
     }
   }
 
-  expect face.eyes.map(eye => Int(eye.socket.radius)) == [120, 120, 120]
+  expect crowd.eyes.map(eye => Int(eye.socket.radius)) == [120, 120, 120]
 }

@@ -2,7 +2,7 @@
 import json
 import ./design { Design }
 import ./eye { Eye, Pupil, Socket }
-import ./face { Face }
+import ./crowd { Crowd }
 import ./figure { Creature }
 import ./place { Place, play }
 
@@ -14,8 +14,8 @@ pub fn row_of(looks: [(Int, Int)]) -> List<Eye> {
   })
 }
 
-// Only physics can move a face's pupils, so this goes through the saved form.
+// Only physics can move a crowd's pupils, so this goes through the saved form.
 pub fn snapshot_of(looks: [(Int, Int)], creature: Creature = :toast) -> Design {
-  face = json.decode<Face>("\{\"eyes\":{json.encode(row_of(looks))}}")
-  Design { figure: :creature(creature), face }
+  crowd = json.decode<Crowd>("\{\"eyes\":{json.encode(row_of(looks))}}")
+  Design { figure: :creature(creature), crowd }
 }

@@ -2,12 +2,12 @@
 import ./doodle { Doodle, Zoom }
 import ./drawing { Silhouette }
 import ./eye { Coordinate, Eye, Socket, largest_radius, smallest_radius }
-import ./face { Face }
+import ./crowd { Crowd }
 
 // The eyes that were on `before`, for `after`. Any that don't fit are left off.
-pub fn refitted(face: Face, before: Doodle, after: Doodle) -> Face {
+pub fn refitted(crowd: Crowd, before: Doodle, after: Doodle) -> Crowd {
   zoom = before.zoom_to(after)
-  moved = face.eyes.filter_map(eye => zoomed(eye.socket, zoom))
+  moved = crowd.eyes.filter_map(eye => zoomed(eye.socket, zoom))
   put_back(moved, Silhouette.of(after.hung_parts()))
 }
 
@@ -23,7 +23,7 @@ fn zoomed(socket: Socket, zoom: Zoom) -> Socket? {
 }
 
 // Each eye in turn gets the room that the earlier ones have left.
-fn put_back(sockets: [Socket], silhouette: Silhouette) -> Face {
+fn put_back(sockets: [Socket], silhouette: Silhouette) -> Crowd {
   // No eye is made up, moved, enlarged or left in the water, and only an earlier one shrinks it.
   claim every i, eye in result.eyes {
     any wanted in sockets {
@@ -38,17 +38,17 @@ fn put_back(sockets: [Socket], silhouette: Silhouette) -> Face {
     not silhouette.covers(wanted.middle()) or is_taken(wanted, result)
   }
 
-  var face = Face()
+  var crowd = Crowd()
   for at, wanted in sockets {
     invariant every done in sockets[..at] {
-      not silhouette.covers(done.middle()) or is_taken(done, face)
+      not silhouette.covers(done.middle()) or is_taken(done, crowd)
     }
 
     if not silhouette.covers(wanted.middle()) { continue }
-    if face.fit(wanted.x, wanted.y, wanted.radius) is some(socket) { _ = face.stick(socket) }
+    if crowd.fit(wanted.x, wanted.y, wanted.radius) is some(socket) { _ = crowd.stick(socket) }
   }
 
-  face
+  crowd
 }
 
 spec fn is_shrunk_from(socket: Socket, wanted: Socket) -> Bool {
@@ -64,6 +64,6 @@ spec fn is_hemmed_in(socket: Socket, others: [Eye]) -> Bool {
   }
 }
 
-spec fn is_taken(spot: Socket, face: Face) -> Bool {
-  face.is_full() or face.fit(spot.x, spot.y, smallest_radius) is none
+spec fn is_taken(spot: Socket, crowd: Crowd) -> Bool {
+  crowd.is_full() or crowd.fit(spot.x, spot.y, smallest_radius) is none
 }

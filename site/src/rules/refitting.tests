@@ -5,8 +5,8 @@ fn doodle_of(strokes: List<List<(Int, Int)>>) -> Doodle {
   json.decode<Doodle>(`{"strokes":[` + texts.join(",") + "]}")
 }
 
-fn face_of(eyes: [(Int, Int, Int)]) -> Face {
-  Face(eyes.map(((x, y, radius)) => Socket { x, y, radius }))
+fn face_of(eyes: [(Int, Int, Int)]) -> Crowd {
+  Crowd(eyes.map(((x, y, radius)) => Socket { x, y, radius }))
 }
 
 // It hangs 2.5 times as large as it's drawn, and with the dots, 1.25 times.
@@ -38,7 +38,7 @@ test "an eye comes off with the stroke that it was on, and takes no room from th
   expect refitted(face_of([(130, 0, 40), (60, 0, 30)]), eared, plain) == face_of([(215, 0, 45)])
 
   // This one would land 500 from the middle, which is further than an eye can be.
-  expect refitted(face_of([(250, 175, 40)]), dotted, plain) == Face()
+  expect refitted(face_of([(250, 175, 40)]), dotted, plain) == Crowd()
 }
 
 // Two dots give the box any bounds. The eye is inside the box, so it never comes off.

@@ -1,6 +1,6 @@
-// A face on a body on a spring.
+// A crowd of eyes on a body on a spring.
 import ./body { Body, Grip }
-import ./face { Clack, Face }
+import ./crowd { Clack, Crowd }
 import ./plane { Vector }
 
 // The physics goes in steps no longer than this, so that it looks the same at any frame rate.
@@ -9,12 +9,12 @@ const longest_moment = 1.0 / 480.0
 // A hidden tab gets no frames, so a longer gap between two of them counts as this long.
 const longest_frame = 0.05
 
-pub data Toy { face: Face, hook: Vector, body: Body = Body {} }
+pub data Toy { crowd: Crowd, hook: Vector, body: Body = Body {} }
 
 // Moves on by one frame, and returns the hits of the pupils on their rims.
 pub fn Toy.advance(edit self, seconds: F64, grip: Grip?) -> ignorable List<Clack> {
-  claim @face.eyes.size == old @face.eyes.size
-  claim every i in 0..@face.eyes.size { @face.eyes[i].socket == old @face.eyes[i].socket }
+  claim @crowd.eyes.size == old @crowd.eyes.size
+  claim every i in 0..@crowd.eyes.size { @crowd.eyes[i].socket == old @crowd.eyes[i].socket }
 
   span = min(seconds, longest_frame)
   moments = (span / longest_moment).ceil().to_int_clamped(low: 0)
@@ -22,12 +22,12 @@ pub fn Toy.advance(edit self, seconds: F64, grip: Grip?) -> ignorable List<Clack
   for _ in 0..moments {
     before = copy @body
     @body.advance(span / F64(moments), @hook, grip)
-    @face.advance(span / F64(moments), before, @body, edit clacks)
+    @crowd.advance(span / F64(moments), before, @body, edit clacks)
   }
 
   clacks
 }
 
 pub fn Toy.is_at_rest(self) -> Bool {
-  @body.is_at_rest() and @face.eyes.all(eye => eye.is_at_rest())
+  @body.is_at_rest() and @crowd.eyes.all(eye => eye.is_at_rest())
 }

@@ -9,7 +9,7 @@ const frame = 1.0 / 60.0
 
 fn toy_with(radius: Radius) -> Toy {
   sockets = [Socket { x: -130, y: -30, radius }, Socket { x: 130, y: -30, radius }]
-  Toy { face: Face(sockets), hook: vector(0.0, -110.0) }
+  Toy { crowd: Crowd(sockets), hook: vector(0.0, -110.0) }
 }
 
 // Gives the toy one shake and two seconds to swing, and calls `look` after each frame.
@@ -32,8 +32,8 @@ test "no yanking loses a pupil or the toy" (radius: Radius, yanks: List<Yank>) {
     toy.advance(F64(yank.milliseconds) / 1000.0, Grip { spot, target })
 
     expect (toy.body.position - home).length() < 1200.0
-    expect toy.face.eyes.size == 2
-    for eye in toy.face.eyes {
+    expect toy.crowd.eyes.size == 2
+    for eye in toy.crowd.eyes {
       expect eye.pupil.place.vector().length() + pupil_radius <= 1.0
       expect eye.pupil.velocity.length() < 50_000.0
     }
@@ -47,7 +47,7 @@ test "after a shake it comes to rest, and looks bored" {
 
   for _ in 0..15 * 60 { toy.advance(frame, none) }
   expect toy.is_at_rest()
-  expect read_eyes(toy.face.eyes)?.expression == :boredom
+  expect read_eyes(toy.crowd.eyes)?.expression == :boredom
 }
 
 test "it swings the same way on a slow screen as on a fast one" {
@@ -63,7 +63,7 @@ fn expressions_in(shakes: Int) -> Size {
   var toy = toy_with(40), seen = Set<Expression>()
   for seed in 0..shakes {
     shake_once(edit toy, seed, now => {
-      if read_eyes(now.face.eyes) is some(reading) { seen.add(reading.expression) }
+      if read_eyes(now.crowd.eyes) is some(reading) { seen.add(reading.expression) }
     })
   }
 

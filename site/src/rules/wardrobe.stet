@@ -2,7 +2,7 @@
 import json { Json }
 import ./design { Design, first_design }
 import ./doodle { Doodle }
-import ./face { Face }
+import ./crowd { Crowd }
 import ./figure { Creature, Figure }
 import ./refitting { refitted }
 
@@ -16,15 +16,15 @@ fn peg_of(figure: Figure) -> Peg {
   }
 }
 
-// `figure` and `face` are what's hanging. They're saved as a Design's are, so a toy that was saved
+// `figure` and `crowd` are what's hanging. They're saved as a Design's are, so a toy that was saved
 // as one reads as a wardrobe with nothing put away.
-pub type Wardrobe { figure: Figure, face: Face = Face(), put_away: List<Design> = [] }
+pub type Wardrobe { figure: Figure, crowd: Crowd = Crowd(), put_away: List<Design> = [] }
 
-pub Wardrobe is Json
+pub Wardrobe is Json { crowd as "face" }
 
-pub const first_wardrobe = Wardrobe { figure: first_design.figure, face: first_design.face }
+pub const first_wardrobe = Wardrobe { figure: first_design.figure, crowd: first_design.crowd }
 
-pub fn Wardrobe.hanging(self) -> Design { Design { figure: @figure, face: @face } }
+pub fn Wardrobe.hanging(self) -> Design { Design { figure: @figure, crowd: @crowd } }
 
 // What was last hung on this figure's peg. If nothing was, it's the figure with no eyes.
 pub fn Wardrobe.kept_for(self, figure: Figure) -> Design {
@@ -47,28 +47,28 @@ pub fn Wardrobe.hang(edit self, next: Design) {
 
   @put_away = ([@hanging()] + @put_away).filter(it => peg_of(it.figure) != peg_of(next.figure))
   @figure = next.figure
-  @face = next.face
+  @crowd = next.crowd
 }
 
 // `came_off` counts the eyes that a changed doodle has lost.
-pub data Outfit { face: Face, came_off: Int = 0 }
+pub data Outfit { crowd: Crowd, came_off: Int = 0 }
 
 // The eyes that `figure` hangs with, given what was kept for it.
 pub fn outfit_for(figure: Figure, kept: Design) -> Outfit {
-  claim if kept.figure == figure { identical(result, Outfit { face: kept.face }) }
+  claim if kept.figure == figure { identical(result, Outfit { crowd: kept.crowd }) }
   claim if kept.figure is :doodle(before) and figure is :doodle(after) {
     if after.strokes.first() == before.strokes.first() {
-      result.face.eyes.size + result.came_off == kept.face.eyes.size
+      result.crowd.eyes.size + result.came_off == kept.crowd.eyes.size
     } else {
-      result.face.eyes.is_empty() and result.came_off == 0
+      result.crowd.eyes.is_empty() and result.came_off == 0
     }
   }
 
-  if kept.figure == figure { return Outfit { face: kept.face } }
+  if kept.figure == figure { return Outfit { crowd: kept.crowd } }
   if kept.figure is :doodle(before) and figure is :doodle(after) and after.is_version_of(before) {
-    face = refitted(kept.face, before, after)
-    return Outfit { came_off: kept.face.eyes.size - face.eyes.size, face }
+    crowd = refitted(kept.crowd, before, after)
+    return Outfit { came_off: kept.crowd.eyes.size - crowd.eyes.size, crowd }
   }
 
-  Outfit { face: Face() }
+  Outfit { crowd: Crowd() }
 }

@@ -7,20 +7,21 @@ fn dots(strokes: [(Crayon, F64)]) -> Figure {
   :doodle(Doodle { strokes: strokes.map(((crayon, x)) => Stroke(crayon, vector(x, 0.0))) })
 }
 
-const one_eye = Face([Socket { x: 0, y: 0, radius: 40 }])
+const one_eye = Crowd([Socket { x: 0, y: 0, radius: 40 }])
 
 test "a drawing is the last doodle changed only if its first stroke is the same" {
-  kept = Design { figure: dots([(:red, 0.0), (:red, 1.0), (:red, -1.0)]), face: one_eye }
-  expect outfit_for(dots([(:red, 0.0)]), kept) == Outfit { face: one_eye }
+  kept = Design { figure: dots([(:red, 0.0), (:red, 1.0), (:red, -1.0)]), crowd: one_eye }
+  expect outfit_for(dots([(:red, 0.0)]), kept) == Outfit { crowd: one_eye }
   expect outfit_for(dots([(:green, 0.0), (:red, 1.0), (:red, -1.0)]), kept)
-    == Outfit { face: Face() }
-  expect outfit_for(dots([(:red, 1.0), (:red, 0.0), (:red, -1.0)]), kept) == Outfit { face: Face() }
+    == Outfit { crowd: Crowd() }
+  expect outfit_for(dots([(:red, 1.0), (:red, 0.0), (:red, -1.0)]), kept)
+    == Outfit { crowd: Crowd() }
 }
 
 // A tap at the very edge can be rounded to a spot that's just off the figure.
 test "an unchanged doodle keeps even an eye that's off the figure" {
-  kept = Design { figure: dots([(:red, 0.0)]), face: Face([Socket { x: 21, y: 0, radius: 40 }]) }
-  expect outfit_for(kept.figure, kept) == Outfit { face: kept.face }
+  kept = Design { figure: dots([(:red, 0.0)]), crowd: Crowd([Socket { x: 21, y: 0, radius: 40 }]) }
+  expect outfit_for(kept.figure, kept) == Outfit { crowd: kept.crowd }
 }
 
 test "only one doodle is ever saved" {

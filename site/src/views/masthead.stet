@@ -9,7 +9,7 @@ pub view Masthead() {
       <span class="googly">
         "G"
         <svg viewBox="-110 -54 220 112" aria-hidden="true">
-          <Eyes eyes={title_eyes(stage.toy.face.eyes)}/>
+          <Eyes eyes={title_eyes(stage.toy.crowd.eyes)}/>
         </svg>
         "gly"
       </span>

@@ -5,7 +5,7 @@ import ../helpers { Silence, box, draw, numbers_in, stage, tap_at }
 import ../rules/design { Design }
 import ../rules/doodle { most_points }
 import ../rules/eye { Socket }
-import ../rules/face { Face }
+import ../rules/crowd { Crowd }
 import ../rules/figure { Creature }
 import ../rules/wardrobe { first_wardrobe }
 import ../speaker { Speaker }
@@ -110,12 +110,12 @@ test "the largest doodle, with every eye on it, is shaken into an album that fit
 
 test "thirty eyes follow the largest doodle, and the other figures keep theirs" {
   set_time_limit(120s)
-  face =
-    Face(List.filled_by(30, i => Socket { x: i % 6 * 40 - 100, y: i / 6 * 40 - 80, radius: 20 }))
+  crowd =
+    Crowd(List.filled_by(30, i => Socket { x: i % 6 * 40 - 100, y: i / 6 * 40 - 80, radius: 20 }))
   sketch = spiral_sketch(most_points - 1)
   var wardrobe = first_wardrobe
-  wardrobe.hang(Design { figure: :doodle(json.decode<Doodle>(sketch)), face })
-  for creature in Creature.all { wardrobe.hang(Design { figure: :creature(creature), face }) }
+  wardrobe.hang(Design { figure: :doodle(json.decode<Doodle>(sketch)), crowd })
+  for creature in Creature.all { wardrobe.hang(Design { figure: :creature(creature), crowd }) }
 
   tab = open_pad()
   tab.store(:local, "design", json.encode(wardrobe))

@@ -9,12 +9,12 @@ import ./picture { Drawing, Eyes }
 // The camera turns with the figure, so every snapshot is upright. `margin` is how much is shown
 // round the eyes.
 pub view Snapshot(design: Design, margin: Int = 50, ...svg) {
-  live frame = frame_round(design.face.eyes, margin)
+  live frame = frame_round(design.crowd.eyes, margin)
 
   <svg class="snapshot" viewBox="{@frame.x} {@frame.y} {@frame.size} {@frame.size}" ...>
     <rect x={@frame.x} y={@frame.y} width={@frame.size} height={@frame.size} fill="#12587c"/>
     <Drawing parts={design.figure.parts()}/>
-    <Eyes eyes={design.face.eyes}/>
+    <Eyes eyes={design.crowd.eyes}/>
   </svg>
 }
 

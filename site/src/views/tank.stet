@@ -21,7 +21,7 @@ pub view Scene() {
 
   live parts = stage.figure.parts()
   live body = stage.toy.body
-  live eye_count = stage.toy.face.eyes.size
+  live eye_count = stage.toy.crowd.eyes.size
 
   <svg
     id="stage"
@@ -46,7 +46,7 @@ pub view Scene() {
     >
       <Drawing parts={@parts}/>
       <circle cy={stage.toy.hook.y} r="8" fill="#ffd45e" stroke={ink} stroke-width="4"/>
-      <Eyes eyes={stage.toy.face.eyes}/>
+      <Eyes eyes={stage.toy.crowd.eyes}/>
       if stage.is_free and @mouse is some(point) { <TapPreview spot={@body.spot_at(point)}/> }
     </g>
   </svg>
@@ -57,7 +57,7 @@ view TapPreview(spot: Vector) {
   match workshop.plan_at(spot) {
     :stick(socket) => <circle class="preview" cx={socket.x} cy={socket.y} r={socket.radius}/>
     :peel(index) => {
-      socket = stage.toy.face.eyes[index].socket
+      socket = stage.toy.crowd.eyes[index].socket
       <circle class="preview peeling" cx={socket.x} cy={socket.y} r={socket.radius + 7}/>
     }
     :refuse(_) => {}
@@ -66,7 +66,7 @@ view TapPreview(spot: Vector) {
 
 // The name of the face that's being made right now.
 pub view Mood() {
-  live eyes = stage.toy.face.eyes
+  live eyes = stage.toy.crowd.eyes
 
   <p class="mood">
     if read_eyes(@eyes) is some(reading) {
@@ -92,7 +92,7 @@ pub view Hint() {
       {explanation(refusal)}
     } else if workshop.notice is :came_off(count) {
       "{count.with_noun("eye", "eyes")} came off."
-    } else if stage.toy.face.eyes.is_empty() {
+    } else if stage.toy.crowd.eyes.is_empty() {
       "Tap the figure to stick on an eye."
     } else {
       "Drag to shake. Tap to stick on an eye, or to peel one off."

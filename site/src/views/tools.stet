@@ -1,14 +1,14 @@
 // The packet of eyes.
 import icons { Icon }
 import ../rules/eye { Eye, Pupil, Socket, largest_radius, smallest_radius }
-import ../rules/face { most_eyes }
+import ../rules/crowd { most_eyes }
 import ../rules/place { Place }
 import ../stage
 import ../workshop
 import ./picture { Eyes }
 
 pub view EyeTools() {
-  live used = stage.toy.face.eyes.size
+  live used = stage.toy.crowd.eyes.size
   live sample = Eye {
     socket: Socket { x: 0, y: 0, radius: workshop.eye_radius },
     pupil: Pupil { place: Place.nearest(0.4, 1.0) },

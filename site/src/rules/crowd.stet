@@ -4,19 +4,19 @@ import ./body { Body }
 import ./eye { Coordinate, Eye, Radius, Socket, smallest_radius }
 import ./plane { Vector }
 
-part proofs/face
+part proofs/crowd
 
 pub const most_eyes = 30
 
 // No eye lies over another, where it would hide a pupil or seem to hold two.
-pub type Face { pub readonly eyes: List<Eye> }
+pub type Crowd { pub readonly eyes: List<Eye> }
   claim @eyes.size <= most_eyes
-  // allow(slow-guard): A face has no more than 30 eyes.
+  // allow(slow-guard): A crowd has no more than 30 eyes.
   claim every later in 0..@eyes.size {
     every earlier in 0..later { are_apart(@eyes[earlier].socket, @eyes[later].socket) }
   }
 
-pub Face is Json
+pub Crowd is Json
 
 // A pupil's hit on its rim.
 pub data Clack { speed: F64, radius: Radius }
@@ -27,20 +27,20 @@ fn are_apart(a: Socket, b: Socket) -> Bool {
 }
 
 // Any socket that there's no room for is left out.
-pub fn Face.new(sockets: [Socket] = []) -> Face {
-  var face = Face { eyes: [] }
-  for socket in sockets { _ = face.stick(socket) }
-  face
+pub fn Crowd.new(sockets: [Socket] = []) -> Crowd {
+  var crowd = Crowd { eyes: [] }
+  for socket in sockets { _ = crowd.stick(socket) }
+  crowd
 }
 
-pub fn Face.is_full(self) -> Bool { @eyes.size == most_eyes }
+pub fn Crowd.is_full(self) -> Bool { @eyes.size == most_eyes }
 
-fn Face.has_room_for(self, socket: Socket) -> Bool {
+fn Crowd.has_room_for(self, socket: Socket) -> Bool {
   @eyes.all(eye => are_apart(eye.socket, socket))
 }
 
 // The largest eye that fits at a spot, up to the size that's wanted.
-pub fn Face.fit(self, x: Coordinate, y: Coordinate, wanted: Radius) -> Socket? {
+pub fn Crowd.fit(self, x: Coordinate, y: Coordinate, wanted: Radius) -> Socket? {
   claim if result is some(socket) {
     socket.x == x and socket.y == y and socket.radius <= wanted and @has_room_for(socket)
   }
@@ -60,7 +60,7 @@ pub fn Face.fit(self, x: Coordinate, y: Coordinate, wanted: Radius) -> Socket? {
   none
 }
 
-pub fn Face.stick(edit self, socket: Socket) -> Bool {
+pub fn Crowd.stick(edit self, socket: Socket) -> Bool {
   claim result == (not old @is_full() and old @has_room_for(socket))
   claim if result { identical(@eyes, old @eyes + [Eye { socket }]) }
   claim if not result { identical(self, old self) }
@@ -70,9 +70,9 @@ pub fn Face.stick(edit self, socket: Socket) -> Bool {
   true
 }
 
-pub fn Face.eye_at(self, spot: Vector) -> Int? { @eyes.find_where(eye => eye.socket.covers(spot)) }
+pub fn Crowd.eye_at(self, spot: Vector) -> Int? { @eyes.find_where(eye => eye.socket.covers(spot)) }
 
-pub fn Face.peel(edit self, index: Int) {
+pub fn Crowd.peel(edit self, index: Int) {
   require 0 <= index < @eyes.size
   claim identical(@eyes, old @eyes[..index] + old @eyes[index + 1..])
 
@@ -80,7 +80,7 @@ pub fn Face.peel(edit self, index: Int) {
 }
 
 // Moves every pupil on by a moment, and adds their hits to `clacks`.
-pub fn Face.advance(edit self, seconds: F64, before: Body, after: Body, edit clacks: List<Clack>) {
+pub fn Crowd.advance(edit self, seconds: F64, before: Body, after: Body, edit clacks: List<Clack>) {
   // However the body moves, no eye comes off, slips or changes size.
   claim @eyes.size == old @eyes.size
   claim every i in 0..@eyes.size { @eyes[i].socket == old @eyes[i].socket }

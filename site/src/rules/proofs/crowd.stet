@@ -1,15 +1,15 @@
-// The claims on Face and the code that sticks eyes on both use `are_apart` and `has_room_for`, so a
-// slip in those would pass. This says what they're for, in other words.
-part of face
+// The claims on Crowd and the code that sticks eyes on both use `are_apart` and `has_room_for`, so
+// a slip in those would pass. This says what they're for, in other words.
+part of crowd
 
 spec fn is_inside(socket: Socket, x: Int, y: Int) -> Bool {
   (x - socket.x) * (x - socket.x) + (y - socket.y) * (y - socket.y) < socket.radius * socket.radius
 }
 
-pub proof fn no_point_is_in_two_eyes(face: Face, earlier: Int, later: Int, x: Int, y: Int) {
-  require 0 <= earlier < later < face.eyes.size
+pub proof fn no_point_is_in_two_eyes(crowd: Crowd, earlier: Int, later: Int, x: Int, y: Int) {
+  require 0 <= earlier < later < crowd.eyes.size
 
-  spec (a, b) = (face.eyes[earlier].socket, face.eyes[later].socket)
+  spec (a, b) = (crowd.eyes[earlier].socket, crowd.eyes[later].socket)
   claim not (is_inside(a, x, y) and is_inside(b, x, y))
 
   if is_inside(a, x, y) and is_inside(b, x, y) {
@@ -30,11 +30,11 @@ spec fn is_inside_scaled(socket: Socket, scale: Int, x: Int, y: Int) -> Bool {
   across * across + down * down < radius * radius
 }
 
-pub proof fn only_an_overlap_shrinks_an_eye(face: Face, larger: Socket, wanted: Radius) {
-  require (face.fit(larger.x, larger.y, wanted)?.radius else 0) < larger.radius <= wanted
-  claim any eye in face.eyes { share_a_point(eye.socket, larger) }
+pub proof fn only_an_overlap_shrinks_an_eye(crowd: Crowd, larger: Socket, wanted: Radius) {
+  require (crowd.fit(larger.x, larger.y, wanted)?.radius else 0) < larger.radius <= wanted
+  claim any eye in crowd.eyes { share_a_point(eye.socket, larger) }
 
-  prove every eye in face.eyes {
+  prove every eye in crowd.eyes {
     are_apart(eye.socket, larger) or share_a_point(eye.socket, larger)
   }
 }
