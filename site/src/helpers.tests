@@ -2,6 +2,7 @@
 import json
 import test_tabs { BrowserTab, css, open_blank_tab, open_tab, wait }
 import ./rules/design { Design }
+import ./rules/plane { turned, vector }
 import ./speaker { Speaker }
 
 // Real sound would move every test to Chromium, which is slower than the simulated browser.
@@ -61,6 +62,14 @@ pub fn tap_at(tab: BrowserTab, x: F64, y: F64) {
   tab.point_at(stage(), x, y)
   tab.pointer_down()
   tab.pointer_up()
+}
+
+// Taps a spot of the figure, wherever it has swung to.
+pub fn stick(tab: BrowserTab, x: F64, y: F64, size: Int) {
+  tab.type("Size of the next eye", "{size}")
+  pose = pose_of(tab)
+  offset = turned(vector(x, y), pose.degrees.to_radians())
+  tap_at(tab, pose.x + offset.x, pose.y + offset.y)
 }
 
 // Each eye's x, y and radius on the figure.

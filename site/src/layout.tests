@@ -130,3 +130,15 @@ test "in any window that's on its side, the stage shows from the first eye tool 
 
   expect cut_off == Set()
 }
+
+test "Add an eye stays under the finger while the count of faces grows" {
+  (width, height) = each((568, 320), (1366, 768))
+  tab = open_on(has_touch: true)
+  tab.resize(width, height)
+  tab.type("Size of the next eye", "10")
+  tab.click("Add an eye")
+  before = tab.bounding_box("Add an eye")
+  for _ in 0..27 { tab.press("e") }
+  expect tab.has_text(css(".eye-count"), " faces") and tab.bounding_box("Add an eye") == before
+  expect not tab.bounding_box(css(".eye-count")).overlaps(tab.bounding_box(css(".sizer")))
+}

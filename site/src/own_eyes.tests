@@ -2,8 +2,7 @@
 import json
 import random
 import test_tabs { BrowserTab, css, open_blank_tab, open_tab, wait }
-import ./helpers { Silence, box, draw, pose_of, sockets_in, stage, tap_at }
-import ./rules/plane { turned, vector }
+import ./helpers { Silence, box, draw, sockets_in, stage, stick }
 import ./speaker { Speaker }
 
 with test_tabs, Speaker = Silence {}
@@ -21,14 +20,6 @@ fn add_eyes(tab: BrowserTab, count: Int) -> List<List<F64>> {
   for _ in 0..count { tab.click("Add an eye") }
   expect eyes_in(tab).size == count
   eyes_in(tab)
-}
-
-// Taps a spot of the figure, wherever it has swung to.
-fn stick(tab: BrowserTab, x: F64, y: F64, size: Int) {
-  tab.type("Size of the next eye", "{size}")
-  pose = pose_of(tab)
-  offset = turned(vector(x, y), pose.degrees.to_radians())
-  tap_at(tab, pose.x + offset.x, pose.y + offset.y)
 }
 
 // Opens the pad, works on it, and hangs the drawing up.

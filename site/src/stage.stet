@@ -22,6 +22,8 @@ pub var toy = Toy { crowd: @saved.value.hanging().crowd, hook: @figure.hook() }
 pub var is_slow = false
 var hand = Hand.nobody
 
+pub live faces = @toy.crowd.faces()
+
 pub live is_dragging = @hand is :pointer(press) and press.is_drag
 
 pub live is_free = @hand is :nobody

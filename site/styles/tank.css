@@ -126,6 +126,18 @@
   color: var(--sun);
 }
 
+.tie {
+  fill: currentColor;
+  opacity: 0.8;
+}
+
+.tie polyline {
+  fill: none;
+  stroke: currentColor;
+  stroke-width: 10;
+  stroke-linejoin: round;
+}
+
 .preview {
   fill: #ffffff30;
   stroke: white;

@@ -31,6 +31,19 @@
   font-variant-numeric: tabular-nums;
 }
 
+/* A long count hangs down into the gap, so that Add an eye doesn't move between two presses. */
+.panel > h2:has(.eye-count) {
+  gap: 0.25rem;
+  white-space: nowrap;
+}
+
+.eye-count {
+  margin-bottom: -1em;
+  line-height: 1;
+  text-align: end;
+  white-space: normal;
+}
+
 .shelf {
   display: grid;
   grid-template-columns: repeat(3, minmax(0, 1fr));

@@ -2,6 +2,7 @@
 import json { Json }
 import ./body { Body }
 import ./eye { Coordinate, Eye, Radius, Socket, smallest_radius }
+import ./grouping { group_into_faces }
 import ./plane { Vector }
 
 part proofs/crowd
@@ -18,6 +19,9 @@ pub type Crowd { pub readonly eyes: List<Eye> }
 
 pub Crowd is Json
 
+// The part of a crowd that pulls one expression together.
+pub type Face = Crowd
+
 // A pupil's hit on its rim.
 pub data Clack { speed: F64, radius: Radius }
 
@@ -31,6 +35,12 @@ pub fn Crowd.new(sockets: [Socket] = []) -> Crowd {
   var crowd = Crowd { eyes: [] }
   for socket in sockets { _ = crowd.stick(socket) }
   crowd
+}
+
+// The face with the oldest eye comes first.
+pub fn Crowd.faces(self) -> List<Face> {
+  groups = group_into_faces(@eyes.map(eye => eye.socket))
+  groups.map(numbers => Crowd { eyes: numbers.map(number => @eyes[number]) })
 }
 
 pub fn Crowd.is_full(self) -> Bool { @eyes.size == most_eyes }

@@ -2,6 +2,7 @@
 import icons { Icon }
 import ../rattle
 import ../rules/body { stage_size }
+import ../rules/crowd { Face }
 import ../rules/drawing { ink }
 import ../rules/expression { read_eyes }
 import ../rules/plane { Vector, vector }
@@ -46,10 +47,28 @@ pub view Scene() {
     >
       <Drawing parts={@parts}/>
       <circle cy={stage.toy.hook.y} r="8" fill="#ffd45e" stroke={ink} stroke-width="4"/>
+      if stage.faces.size > 1 {
+        for number, face in stage.faces key number { <Tie face={face} number={number}/> }
+      }
       <Eyes eyes={stage.toy.crowd.eyes}/>
       if stage.is_free and @mouse is some(point) { <TapPreview spot={@body.spot_at(point)}/> }
     </g>
   </svg>
+}
+
+// Steps of this many degrees keep the hues of up to fifteen faces apart.
+pub fn hue_of(face_number: Int) -> Int { (190 + face_number * 137) % 360 }
+
+// Shows that a face's eyes go together. It lies under all the eyes, so it can't hide a pupil.
+view Tie(face: Face, number: Int) {
+  live middles = face.eyes.map(eye => "{eye.socket.x},{eye.socket.y}").join(" ")
+
+  <g class="tie" style.color="hsl({hue_of(number)} 70% 55%)">
+    <polyline points={@middles}/>
+    for i, eye in face.eyes key i {
+      <circle cx={eye.socket.x} cy={eye.socket.y} r={F64(eye.socket.radius) * 1.05 + 4.0}/>
+    }
+  </g>
 }
 
 // A ring round the eye that a click would stick on or peel off.

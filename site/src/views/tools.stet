@@ -15,7 +15,13 @@ pub view EyeTools() {
   }
 
   <section class="panel">
-    <h2>"Stick on eyes" <small class="eye-count">"{@used} of {most_eyes}"</small></h2>
+    <h2>
+      "Stick on eyes"
+      <small class="eye-count">
+        "{@used} of {most_eyes}"
+        if stage.faces.size > 1 { ", {stage.faces.size} faces" }
+      </small>
+    </h2>
     <div class="sizer">
       <svg viewBox="-135 -135 270 270" aria-hidden="true"><Eyes eyes={[@sample]}/></svg>
       <label>
