@@ -1,39 +1,41 @@
-// Watches the face in every frame, and keeps the album.
+// Watches every face in every frame, and keeps the album.
 import storage
 import widgets/dialog
 import ./rules/album { Album, read_snapshots, with_offer }
 import ./rules/design { Design }
 import ./rules/expression { Expression, read_eyes }
+import ./rules/sighting { sightings_of }
+import ./rules/snapshot { Snapshot, snapshots_of }
 
 // A snapshot that has just gone into the album, as the first of its kind or as a better one.
 pub data Catch { expression: Expression, is_first: Bool }
 
-live saved = storage.slot("album", List<Design>(), from_text: read_snapshots)
+live saved = storage.slot("album", List<Snapshot>(), from_text: read_snapshots)
 pub live album = Album.of(@saved.value)
 pub var latest: Catch? = none
 
 pub fn look_at(design: Design) {
-  claim if read_eyes(design.crowd.eyes) is some(reading) and (old @album).wants(reading) {
-    keep(design) called
+  claim every face in design.crowd.faces() {
+    if read_eyes(face.eyes) is some(reading) and (old @album).wants(reading) { keep(design) called }
   }
 
-  reading = read_eyes(design.crowd.eyes) else return
-  if not @album.wants(reading) { return }
+  wanted = sightings_of(design.crowd.faces()).filter(seen => @album.wants(seen.reading))
+  if wanted.is_empty() { return }
 
-  is_first = not @album.entries.has(reading.expression)
+  // A first catch is bigger news than a better one, so it goes before it and isn't pushed aside.
+  first = wanted.first_where(seen => not @album.entries.has(seen.reading.expression))
   keep(design)
-
-  // A first catch is bigger news than a better one, so it isn't pushed aside.
-  if is_first or @latest?.is_first != true {
-    show_off(Catch { expression: reading.expression, is_first })
+  if first is not none or @latest?.is_first != true {
+    show_off(Catch { expression: (first else wanted[0]).reading.expression, is_first: first is not none })
   }
 }
 
 // This starts from what's saved now, since another tab may have caught something better.
-fn keep(snapshot: Design) {
-  claim with_offer(offered: snapshot) called
+fn keep(design: Design) {
+  claim any with_offer(_, offered) returned _ { identical(offered, snapshots_of(design)) }
 
-  @saved.change(snapshots => snapshots = with_offer(snapshots, snapshot))
+  taken = snapshots_of(design)
+  @saved.change(snapshots => snapshots = with_offer(snapshots, taken))
 }
 
 action show_off(caught: Catch) {

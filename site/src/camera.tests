@@ -1,23 +1,12 @@
 import json
-import test_tabs { BrowserTab, becomes_true, css, open_blank_tab, open_tab, wait }
-import ./helpers { Silence, numbers_in, open_still, open_with_album, pupils_in, tap_at }
+import test_tabs { becomes_true, css, open_blank_tab, open_tab, wait }
+import ./helpers { Silence, album_of, numbers_in, open_still, open_with_album, percent_in, pupils_in, tap_at }
 import ./rules/eye { Socket }
 import ./rules/crowd { Crowd }
 import ./rules/poses { snapshot_of }
 import ./speaker { Speaker }
 
 with test_tabs, Speaker = Silence {}
-
-// The album's cards that have been caught, as in "Boredom" => 99.
-fn album_of(tab: BrowserTab) -> Map<Text, Int> {
-  names = tab.texts(css(".cards .photo:not(.missing) .name"))
-  strengths = tab.texts(css(".cards .strength"))
-  Map.of(List.filled_by(names.size, i => i), i => (names[i], percent_in(strengths[i])))
-}
-
-fn percent_in(text: Str) -> Int {
-  text.replace("%", "").to_int() else panic("not a percentage")
-}
 
 test "the first catch is the face that it makes at rest" {
   tab = open_tab("/")
@@ -119,8 +108,8 @@ test "a catch by thirty eyes changes one snapshot of a full album, and no other"
   expect album_of(tab).size == 12 and album_of(tab).get("Boredom") == 90
 
   wait(3s)
-  now = json.decode<List<Design>>(tab.stored(:local, "album") else "")
-  expect now[0].crowd.eyes.size == 30 and now[1..] == full[1..]
+  now = json.decode<List<Snapshot>>(tab.stored(:local, "album") else "")
+  expect now[0].eyes().size == 30 and now[1..] == full[1..]
 }
 
 test "two tabs that are shaken at once fill one album" {

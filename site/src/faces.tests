@@ -1,6 +1,8 @@
 // Many eyes make many faces.
+import json
 import test_tabs { BrowserTab, css, open_tab, wait }
-import ./helpers { Silence, stick }
+import ./helpers { Silence, album_of, open_posed, stick }
+import ./rules/poses { five_moods, snapshot_of, toast_of, two_moods }
 import ./speaker { Speaker }
 
 with test_tabs, Speaker = Silence {}
@@ -65,4 +67,58 @@ test "four eyes in a box are an upper face and a lower one" {
 test "a column of eyes is one face, which isn't counted or marked" {
   tab = toast_with([(0.0, -105.0), (0.0, -35.0), (0.0, 35.0), (0.0, 105.0)])
   expect count_in(tab) == "4 of 30" and ties_in(tab) == []
+}
+
+fn cards_in(tab: BrowserTab) -> List<Text> {
+  album_of(tab).map((name, strength) => "{name} {strength}")
+}
+
+test "each face is named by itself, and the line and the print give the strongest" {
+  tab = open_posed(toast_of(two_moods))
+  expect tab.texts(css(".mood")) == ["Despair 100%"]
+  expect cards_in(tab) == ["Suspicion 90", "Despair 100"]
+  expect tab.texts(css(".latest span")) == ["New!", "Despair 100%"]
+}
+
+test "five faces fill five cards in one frame" {
+  tab = open_posed(toast_of(five_moods))
+  expect cards_in(tab) == ["Boredom 98", "Suspicion 90", "Shock 95", "Despair 100", "Focus 85"]
+  expect tab.texts(css(".mood, .latest .name")) == ["Despair 100%", "Despair 100%"]
+}
+
+test "between equally strong faces, the line and the print give the one with the oldest eye" {
+  (shock, suspicion) = ([(0, 0), (0, 10)], [(100, 0), (90, 0)])
+  is_shock_older = each(true, false)
+  tab = open_posed(
+    toast_of(if is_shock_older { shock[..] + suspicion } else { suspicion[..] + shock })
+  )
+  name = if is_shock_older { "Shock 90%" } else { "Suspicion 90%" }
+  expect tab.texts(css(".mood, .latest .name")) == [name, name]
+}
+
+test "the print shows a first catch before a better one, and otherwise the strongest" {
+  (despair, suspicion) = (snapshot_of([(-71, 71), (71, 51)]), snapshot_of([(80, 0)]))
+  tab = open_posed(toast_of(two_moods), album: json.encode([despair]))
+  expect tab.texts(css(".latest span")) == ["New!", "Suspicion 90%"]
+  expect cards_in(tab) == ["Suspicion 90", "Despair 100"]
+  tab.close()
+
+  other = open_posed(toast_of(two_moods), album: json.encode([suspicion, despair]))
+  expect other.texts(css(".latest span")) == ["Better!", "Despair 100%"]
+}
+
+test "twenty Shakes of eight eyes catch at least ten expressions" {
+  set_time_limit(120s)
+  tab = toast_with([])
+  tab.type("Size of the next eye", "30")
+  for _ in 0..8 { tab.click("Add an eye") }
+  expect count_in(tab) == "8 of 30, 4 faces"
+
+  tab.set_frame_rate(60)
+  for _ in 0..20 {
+    tab.click("Shake")
+    wait(3s)
+  }
+
+  expect album_of(tab).size >= 10
 }

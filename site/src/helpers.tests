@@ -3,6 +3,7 @@ import json
 import test_tabs { BrowserTab, css, open_blank_tab, open_tab, wait }
 import ./rules/design { Design }
 import ./rules/plane { turned, vector }
+import ./rules/snapshot { Snapshot }
 import ./speaker { Speaker }
 
 // Real sound would move every test to Chromium, which is slower than the simulated browser.
@@ -22,11 +23,34 @@ pub fn open_still() -> BrowserTab {
   tab
 }
 
-pub fn open_with_album(snapshots: List<Design>) -> BrowserTab {
+pub fn open_with_album(snapshots: List<Snapshot>) -> BrowserTab {
   tab = open_blank_tab()
   tab.store(:local, "album", json.encode(snapshots))
   tab.visit("/")
   wait(3s)
+  tab
+}
+
+// The album's cards that have been caught, as in "Boredom" => 99.
+pub fn album_of(tab: BrowserTab) -> Map<Text, Int> {
+  names = tab.texts(css(".cards .photo:not(.missing) .name"))
+  strengths = tab.texts(css(".cards .strength"))
+  Map.of(List.filled_by(names.size, i => i), i => (names[i], percent_in(strengths[i])))
+}
+
+pub fn percent_in(text: Str) -> Int {
+  text.replace("%", "").to_int() else panic("not a percentage")
+}
+
+// Hangs up a posed figure, and shows one frame that's too short for any pupil to move.
+pub fn open_posed(design: Design, album: Str = "[]") -> BrowserTab {
+  tab = open_blank_tab()
+  tab.store(:local, "design", json.encode(design))
+  tab.store(:local, "album", album)
+  tab.set_frame_rate(1000)
+  tab.visit("/")
+  wait(2ms)
+  tab.set_frame_rate(60)
   tab
 }
 

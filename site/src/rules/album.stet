@@ -1,15 +1,15 @@
 // The strongest example of each expression that has been seen.
 import json { RawJson }
-import ./design { Design }
 import ./expression { Expression, Reading, Strength, read_eyes }
+import ./snapshot { Snapshot }
 
-pub data Entry { snapshot: Design, strength: Strength }
+pub data Entry { snapshot: Snapshot, strength: Strength }
 
 // A map has one entry to a key, so there's no room for a second example. Each entry's name and
-// strength are those of the pupils in its own snapshot.
+// strength are those of the pupils in its own snapshot's face.
 pub type Album { pub readonly entries: Map<Expression, Entry> }
   claim every expression, entry in @entries {
-    read_eyes(entry.snapshot.crowd.eyes) == Reading { expression, strength: entry.strength }
+    read_eyes(entry.snapshot.face.eyes) == Reading { expression, strength: entry.strength }
   }
   // Nobody loses an expression that they've caught, or has it swapped for a weaker one. This binds
   // every method that changes an album, even one that's added later.
@@ -18,8 +18,8 @@ pub type Album { pub readonly entries: Map<Expression, Entry> }
   }
 
 // Only the snapshots are saved. Their names and strengths are worked out again from their pupils.
-pub fn Album.of(snapshots: [Design]) -> Album {
-  claim every snapshot in snapshots { result.is_at_least(read_eyes(snapshot.crowd.eyes)) }
+pub fn Album.of(snapshots: [Snapshot]) -> Album {
+  claim every snapshot in snapshots { result.is_at_least(read_eyes(snapshot.face.eyes)) }
   claim every _, entry in result.entries {
     any snapshot in snapshots { identical(entry.snapshot, snapshot) }
   }
@@ -29,7 +29,7 @@ pub fn Album.of(snapshots: [Design]) -> Album {
   album
 }
 
-pub fn Album.snapshots(self) -> List<Design> {
+pub fn Album.snapshots(self) -> List<Snapshot> {
   claim every _, entry in @entries {
     any snapshot in result { identical(snapshot, entry.snapshot) }
   }
@@ -59,8 +59,8 @@ spec fn Album.is_at_least(self, seen: Reading?) -> Bool {
 }
 
 // Keeps the snapshot if it's the strongest of its kind so far. In a tie, the older one stays.
-pub fn Album.offer(edit self, snapshot: Design) {
-  spec seen = read_eyes(snapshot.crowd.eyes)
+pub fn Album.offer(edit self, snapshot: Snapshot) {
+  spec seen = read_eyes(snapshot.face.eyes)
   claim @is_at_least(seen)
   claim if old @is_at_least(seen) { identical(self, old self) }
   claim every expression: Expression {
@@ -71,42 +71,42 @@ pub fn Album.offer(edit self, snapshot: Design) {
     }
   }
 
-  reading = read_eyes(snapshot.crowd.eyes) else return
+  reading = read_eyes(snapshot.face.eyes) else return
   if @wants(reading) {
     @entries[reading.expression] = Entry { snapshot, strength: reading.strength }
   }
 }
 
-// What's to be saved once a snapshot has been offered to the saved album.
-pub fn with_offer(saved: [Design], offered: Design) -> List<Design> {
-  // No catch is lost or swapped for a weaker one, and the new one isn't missed.
+// What's to be saved once a frame's snapshots have been offered to the saved album.
+pub fn with_offer(saved: [Snapshot], offered: [Snapshot]) -> List<Snapshot> {
+  // No catch is lost or swapped for a weaker one, and no new one is missed.
   claim every snapshot in saved { does_justice(result, snapshot) }
-  claim does_justice(result, offered)
+  claim every snapshot in offered { does_justice(result, snapshot) }
 
-  // Nothing is made up, and the new one only gets in by beating what was saved.
+  // Nothing is made up, and a new one only gets in by beating what was saved.
   claim every kept in result {
-    (identical(kept, offered) and not does_justice(saved, offered))
+    ((any snapshot in offered { identical(kept, snapshot) }) and not does_justice(saved, kept))
       or any snapshot in saved { identical(kept, snapshot) }
   }
 
   // There's one example to a name.
   claim every later in 0..result.size {
     every earlier in 0..later {
-      read_eyes(result[earlier].crowd.eyes)?.expression
-        != read_eyes(result[later].crowd.eyes)?.expression
+      read_eyes(result[earlier].face.eyes)?.expression
+        != read_eyes(result[later].face.eyes)?.expression
     }
   }
 
   var album = Album.of(saved)
-  album.offer(offered)
+  for snapshot in offered { album.offer(snapshot) }
   album.snapshots()
 }
 
 // Whether the list has an example of this snapshot's expression that's at least as strong.
-spec fn does_justice(snapshots: [Design], snapshot: Design) -> Bool {
-  reading = read_eyes(snapshot.crowd.eyes) else return true
+spec fn does_justice(snapshots: [Snapshot], snapshot: Snapshot) -> Bool {
+  reading = read_eyes(snapshot.face.eyes) else return true
   any kept in snapshots {
-    read_eyes(kept.crowd.eyes) is some(it)
+    read_eyes(kept.face.eyes) is some(it)
       and it.expression == reading.expression
       and it.strength >= reading.strength
   }
@@ -114,10 +114,10 @@ spec fn does_justice(snapshots: [Design], snapshot: Design) -> Bool {
 
 // Reads a saved album. If a snapshot is damaged, or of a figure that this version doesn't know,
 // the others are read without it.
-pub fn read_snapshots(text: Str) -> List<Design>? {
+pub fn read_snapshots(text: Str) -> List<Snapshot>? {
   // Trying the whole list first also keeps it a saved type, whose changes `stet check` watches.
-  if json.try_decode<List<Design>>(text) is some(snapshots) { return snapshots }
+  if json.try_decode<List<Snapshot>>(text) is some(snapshots) { return snapshots }
 
   items = try json.try_decode<List<RawJson>>(text)
-  items.filter_map(item => json.try_decode<Design>(item.text()))
+  items.filter_map(item => json.try_decode<Snapshot>(item.text()))
 }

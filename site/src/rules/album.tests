@@ -1,5 +1,8 @@
 import json
-import ./poses { snapshot_of }
+import ./design { Design }
+import ./eye { Eye }
+import ./poses { five_moods, snapshot_of, toast_of, two_moods }
+import ./snapshot { snapshots_of }
 
 fn listed(album: Album) -> List<Text> {
   album.entries.map((expression, entry) => {
@@ -21,9 +24,34 @@ test "a stronger example replaces a weaker one, and a weaker or an equal one doe
 
 test "an offer to a saved album leaves the older snapshot in a tie, and tidies a duplicate" {
   saved = [snapshot_of([(80, 0)]), snapshot_of([(95, 0)], creature: :teapot)]
-  expect with_offer(saved, snapshot_of([(-95, 0)])) == [saved[1]]
+  expect with_offer(saved, [snapshot_of([(-95, 0)])]) == [saved[1]]
   better = snapshot_of([(-96, 0)])
-  expect with_offer(saved, better) == [better]
+  expect with_offer(saved, [better]) == [better]
+}
+
+test "one frame may fill several cards, each with the whole crowd and its own face" {
+  design = toast_of(five_moods)
+  album = Album.of(with_offer([], snapshots_of(design)))
+  expect listed(album) == [
+    "Focus 85 Toast", "Suspicion 90 Toast", "Boredom 98 Toast", "Despair 100 Toast",
+    "Shock 95 Toast",
+  ]
+
+  for i, snapshot in album.snapshots() {
+    expect snapshot.eyes() == design.crowd.eyes
+    expect snapshot.face.eyes == design.crowd.eyes[2 * i..2 * i + 2]
+  }
+}
+
+test "of two faces with one expression, the stronger gets the card, or else the older" {
+  (look, winner) = each((-91, 1), (-90, 0), (-89, 0))
+  offered = snapshots_of(toast_of([(90, 0), (90, 0), (look, 0), (look, 0)]))
+  expect with_offer([], offered) == [offered[winner]]
+}
+
+test "the version before crowds reads a new snapshot as its face alone" {
+  snapshot = snapshots_of(toast_of(two_moods))[1]
+  expect json.decode<Design>(json.encode(snapshot)).crowd == snapshot.face
 }
 
 test "a face with no expression isn't kept" {
@@ -36,7 +64,16 @@ test "an album comes back from its saved snapshots as it was" (looks: List<(i8, 
   expect Album.of(saved).entries == album.entries
 }
 
-type Damage = unknown_creature | pupil_outside | eyes_overlap | no_figure | null | number
+type Damage =
+  | unknown_creature
+  | pupil_outside
+  | eyes_overlap
+  | no_figure
+  | null
+  | number
+  | empty_face
+  | stray_eye
+  | stray_pupil
 
 fn spoiled(damage: Damage) -> Text {
   sound = json.encode(snapshot_of([(0, 0), (0, 0)]))
@@ -47,13 +84,27 @@ fn spoiled(damage: Damage) -> Text {
     :no_figure => sound.replace(`"figure"`, `"fugire"`)
     :null => "null"
     :number => "7"
+    :empty_face => with_face([])
+    :stray_eye => with_face(toast_of(five_moods).crowd.eyes[2..5])
+    :stray_pupil => with_face(toast_of([(0, 0), (0, 0)]).crowd.eyes)
   }
+}
+
+// A saved snapshot of two faces, which says that these eyes earned it.
+fn with_face(eyes: List<Eye>) -> Text {
+  crowd = toast_of(two_moods).crowd
+  json.fill(`{"figure":{"creature":"toast"},"face":{"eyes":?},"crowd":?}`, eyes, crowd)
+}
+
+test "a snapshot is read if its face is in its picture" {
+  design = toast_of(two_moods)
+  expect read_snapshots("[{with_face(design.crowd.eyes[2..])}]") == [snapshots_of(design)[1]]
 }
 
 type Item = good(i8, i8) | bad(Damage)
 
 test "every good snapshot is read, in order, wherever the bad ones are" (items: List<Item>) {
-  var texts = List<Text>(), good = List<Design>()
+  var texts = List<Text>(), good = List<Snapshot>()
   for item in items {
     match item {
       :good(x, y) => {

@@ -1,4 +1,4 @@
-// A figure with its eyes on. It's what hangs on the spring, and what a snapshot shows.
+// A figure with its eyes on. It's what hangs on the spring.
 import json { Json }
 import ./eye { Socket }
 import ./crowd { Crowd }

@@ -2,7 +2,7 @@
 import ../camera
 import ../rules/expression { Expression }
 import ./close_up { CloseUp }
-import ./snapshot { Pose, Snapshot }
+import ./snapshot { Portrait, Pose }
 
 pub view AlbumPage() {
   var opened: Expression? = none
@@ -45,7 +45,7 @@ view Card(expression: Expression, on.open) {
     class.fresh={camera.latest?.expression == expression}
   >
     if @entry is some(entry) {
-      <Snapshot design={entry.snapshot} aria-hidden="true"/>
+      <Portrait snapshot={entry.snapshot} aria-hidden="true"/>
       <span class="strength">"{entry.strength}%"</span>
     } else {
       <Pose expression={expression}/>
@@ -63,7 +63,7 @@ pub view LatestCatch() {
         <span class="news" class.first={caught.is_first}>
           if caught.is_first { "New!" } else { "Better!" }
         </span>
-        <Snapshot design={entry.snapshot} aria-hidden="true"/>
+        <Portrait snapshot={entry.snapshot} aria-hidden="true"/>
         <span class="name">"{caught.expression.title} {entry.strength}%"</span>
       </div>
     }

@@ -5,7 +5,7 @@ import ../rules/album { Entry }
 import ../rules/drawing { ink }
 import ../rules/expression { Expression }
 import ./save_button { SaveButton }
-import ./snapshot { Pose, Snapshot }
+import ./snapshot { Portrait, Pose }
 
 const print_width = 500
 const print_height = 600
@@ -74,7 +74,7 @@ view Print(expression: Expression, entry: Entry) {
     aria-label="{@caption}. {quip(expression)}"
   >
     <rect width={print_width} height={print_height} fill="#fffaf0"/>
-    <Snapshot design={entry.snapshot} margin={120} x="24" y="24" width="452" height="452"/>
+    <Portrait snapshot={entry.snapshot} margin={120} x="24" y="24" width="452" height="452"/>
     <g font-family="ui-rounded, system-ui, sans-serif" text-anchor="middle" fill={ink}>
       <text x="250" y="530" font-size="36" font-weight="700">{@caption}</text>
       <text x="250" y="568" font-size="20" font-style="italic" opacity="0.75">

@@ -1,20 +1,20 @@
 // Pictures of an expression: one that has been caught, and the pose to aim for.
-import ../rules/design { Design }
 import ../rules/expression { Expression }
 import ../rules/eye { Eye, Pupil, Socket }
 import ../rules/gaze { Gaze }
 import ../rules/place { Place, play }
+import ../rules/snapshot { Snapshot }
 import ./picture { Drawing, Eyes }
 
 // The camera turns with the figure, so every snapshot is upright. `margin` is how much is shown
-// round the eyes.
-pub view Snapshot(design: Design, margin: Int = 50, ...svg) {
-  live frame = frame_round(design.crowd.eyes, margin)
+// round the face's eyes.
+pub view Portrait(snapshot: Snapshot, margin: Int = 50, ...svg) {
+  live frame = frame_round(snapshot.face.eyes, margin)
 
   <svg class="snapshot" viewBox="{@frame.x} {@frame.y} {@frame.size} {@frame.size}" ...>
     <rect x={@frame.x} y={@frame.y} width={@frame.size} height={@frame.size} fill="#12587c"/>
-    <Drawing parts={design.figure.parts()}/>
-    <Eyes eyes={design.crowd.eyes}/>
+    <Drawing parts={snapshot.figure.parts()}/>
+    <Eyes eyes={snapshot.eyes()}/>
   </svg>
 }
 

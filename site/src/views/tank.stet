@@ -4,8 +4,8 @@ import ../rattle
 import ../rules/body { stage_size }
 import ../rules/crowd { Face }
 import ../rules/drawing { ink }
-import ../rules/expression { read_eyes }
 import ../rules/plane { Vector, vector }
+import ../rules/sighting { sightings_of }
 import ../rules/sticking { Refusal }
 import ../stage
 import ../workshop
@@ -83,15 +83,13 @@ view TapPreview(spot: Vector) {
   }
 }
 
-// The name of the face that's being made right now.
+// The strongest expression that's being pulled right now.
 pub view Mood() {
-  live eyes = stage.toy.crowd.eyes
-
   <p class="mood">
-    if read_eyes(@eyes) is some(reading) {
+    if sightings_of(stage.faces).first()?.reading is some(reading) {
       <strong>{reading.expression.title}</strong>
       " {reading.strength}%"
-    } else if @eyes.is_empty() {
+    } else if stage.faces.is_empty() {
       "No eyes, no feelings"
     } else {
       "Inscrutable"
