@@ -1,7 +1,7 @@
 // Many eyes make many faces.
 import json
-import test_tabs { BrowserTab, css, open_tab, wait }
-import ./helpers { Silence, album_of, open_posed, stick }
+import test_tabs { BrowserTab, becomes_true, css, open_tab, wait }
+import ./helpers { Silence, album_of, numbers_in, open_posed, pupils_in, sockets_in, stick }
 import ./rules/poses { five_moods, snapshot_of, toast_of, two_moods }
 import ./speaker { Speaker }
 
@@ -105,6 +105,104 @@ test "the print shows a first catch before a better one, and otherwise the stron
 
   other = open_posed(toast_of(two_moods), album: json.encode([suspicion, despair]))
   expect other.texts(css(".latest span")) == ["Better!", "Despair 100%"]
+}
+
+// What a picture shows: its frame, its eyes, their pupils, and which of them are faded.
+data Picture { frame: List<F64>, sockets: List<List<F64>>, pupils: List<(F64, F64)>, faded: Text }
+
+fn picture_in(tab: BrowserTab, holder: Str) -> Picture {
+  sockets = sockets_in(tab, holder)
+  var faded = ""
+  for i in 0..sockets.size {
+    opacity = tab.attribute(css("{holder} .eye:nth-child({i + 1} of .eye)"), "opacity")
+    if opacity is not none { faded.push(u8(65 + i)) }
+  }
+
+  frame = numbers_in(tab, "{holder} .snapshot", "viewBox")
+  Picture { frame, sockets, pupils: pupils_in(tab, holder), faded }
+}
+
+test "a snapshot is framed on its face with the rest faded, and stays so when an eye is peeled" {
+  tab = open_posed(toast_of(two_moods))
+  (despair, suspicion) = (picture_in(tab, ".cards .despair"), picture_in(tab, ".cards .suspicion"))
+
+  // A and B reach from -130 to 0, C and D from 0 to 130, and there's a margin of 50.
+  expect despair.frame == [-180.0, -179.0, 230.0, 230.0] and despair.faded == "CD"
+  expect suspicion.frame == [-50.0, -59.0, 230.0, 230.0] and suspicion.faded == "AB"
+  expect despair.sockets == sockets_in(tab, "#stage") and despair.sockets.size == 4
+  expect picture_in(tab, ".latest") == despair
+
+  stick(tab, -30.0, -80.0, 30)
+  expect count_in(tab) == "3 of 30"
+  for _ in 0..2 {
+    expect picture_in(tab, ".cards .despair") == despair
+    expect picture_in(tab, ".cards .suspicion") == suspicion
+    tab.reload()
+  }
+
+  // The close-up has a margin of 120, and is what's saved as a picture.
+  tab.click("Despair, 100%")
+  expect picture_in(tab, "#print") == Picture { ..despair, frame: [-250.0, -225.0, 370.0, 370.0] }
+  tab.click("Save picture")
+  expect becomes_true(10s, () => tab.downloads().size == 1)
+}
+
+// A, B, C and D as the version before crowds saved them, with each pupil this far to the right.
+fn old_snapshot(offsets: [F64]) -> Text {
+  spots = [(-100, -80), (-30, -80), (30, 40), (100, 40)]
+  eyes = List.filled_by(4, i => {
+    json.fill(
+      `{"socket":{"x":?,"y":?,"radius":30},"pupil":{"place":{"x":?,"y":0},"roll":0}}`,
+      spots[i].0,
+      spots[i].1,
+      offsets[i] * 0.4799,
+    )
+  })
+
+  `{"figure":{"creature":"toast"},"face":{"eyes":[` + eyes.join(",") + "]}}"
+}
+
+fn old_album() -> Text {
+  "[{old_snapshot([-1.0, -1.0, 1.0, 1.0])},{old_snapshot([-1.0, -1.0, -1.0, -0.8])}]"
+}
+
+test "a snapshot from before crowds is one face, also once the album has been saved again" {
+  tab = open_posed(toast_of([]), album: old_album())
+  expect cards_in(tab) == ["Suspicion 80", "Vacancy 100"]
+  before = [picture_in(tab, ".cards .suspicion"), picture_in(tab, ".cards .vacancy")]
+  for picture in before {
+    expect picture.sockets.size == 4 and picture.faded == ""
+    expect picture.frame == [-180.0, -184.0, 360.0, 360.0]
+  }
+
+  tab.store(:local, "design", json.encode(toast_of([(0, 100), (0, 100)])))
+  tab.click("Add an eye")
+  tab.click("Undo")
+  tab.reload()
+  expect cards_in(tab) == ["Boredom 100", "Suspicion 80", "Vacancy 100"]
+  expect [picture_in(tab, ".cards .suspicion"), picture_in(tab, ".cards .vacancy")] == before
+}
+
+test "a snapshot from before crowds stays until a face beats it" {
+  (strength, faded) = each((80, ""), (81, "AB"))
+  design = toast_of([(50, 0), (50, 0), (100, 0), (strength, 0)])
+  tab = open_posed(design, album: old_album())
+  expect tab.texts(css(".mood")) == ["Suspicion {strength}%"]
+  expect cards_in(tab) == ["Suspicion {strength}", "Vacancy 100"]
+  expect picture_in(tab, ".cards .suspicion").faded == faded
+  expect (tab.stored(:local, "album") == old_album()) == (strength == 80)
+}
+
+test "a snapshot whose face has an eye that isn't in the picture costs only itself" {
+  tab = open_posed(toast_of(two_moods))
+  saved = tab.stored(:local, "album") else panic("the album was saved")
+  tab.close()
+
+  // Only Suspicion's face begins with C.
+  (start, eye_c) = (`"face":{"eyes":[`, `{"socket":{"x":30,`)
+  fifth = `{"socket":{"x":100,"y":110,"radius":30},"pupil":{"place":{"x":-0.4799,"y":0}}},`
+  damaged = saved.replace(start + eye_c, start + fifth + eye_c)
+  expect cards_in(open_posed(toast_of([]), album: damaged)) == ["Despair 100"]
 }
 
 test "twenty Shakes of eight eyes catch at least ten expressions" {

@@ -2,7 +2,7 @@
 import json { Json }
 import ./crowd { Crowd, Face }
 import ./design { Design }
-import ./eye { Eye }
+import ./eye { Eye, Socket }
 import ./figure { Figure }
 
 // The version before crowds saved only `figure` and `face`, so its snapshots are all one face. A tab
@@ -26,3 +26,8 @@ pub fn snapshots_of(design: Design) -> List<Snapshot> {
 
 // Every eye in the picture, whether or not it's in the face.
 pub fn Snapshot.eyes(self) -> List<Eye> { (@crowd else @face).eyes }
+
+// Where the eyes are that aren't in the face.
+pub fn Snapshot.bystanders(self) -> List<Socket> {
+  @eyes().map(eye => eye.socket).filter(socket => @face.eyes.all(eye => eye.socket != socket))
+}

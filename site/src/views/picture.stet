@@ -17,26 +17,30 @@ pub view Drawing(parts: [Part]) {
   </g>
 }
 
-pub view Eyes(eyes: [Eye]) {
+pub view Eyes(eyes: [Eye], faded: [Socket] = []) {
   // The rims go down first, so that a large eye's never covers a small one that touches it.
-  for i, eye in eyes key i { <Rim socket={eye.socket}/> }
-  for i, eye in eyes key i { <GooglyEye eye={eye}/> }
+  for i, eye in eyes key i { <Rim socket={eye.socket} opacity={opacity_of(eye, faded)}/> }
+  for i, eye in eyes key i { <GooglyEye eye={eye} opacity={opacity_of(eye, faded)}/> }
+}
+
+fn opacity_of(eye: Eye, faded: [Socket]) -> F64? {
+  if faded.has(eye.socket) { 0.25 } else { none }
 }
 
 fn placement(socket: Socket) -> Text { "translate({socket.x} {socket.y}) scale({socket.radius})" }
 
-view Rim(socket: Socket) {
-  <g transform={placement(socket)}>
+view Rim(socket: Socket, opacity: F64?) {
+  <g transform={placement(socket)} opacity={opacity}>
     <circle cy="0.08" r="1.08" fill={ink} opacity="0.35"/>
     <circle r="1.05" fill="#aab6c8"/>
   </g>
 }
 
 // An eye is drawn with a radius of 1 and then scaled, so its pupil's place is used just as it is.
-view GooglyEye(eye: Eye) {
+view GooglyEye(eye: Eye, opacity: F64?) {
   live place = eye.pupil.place
 
-  <g class="eye" transform={placement(eye.socket)}>
+  <g class="eye" transform={placement(eye.socket)} opacity={opacity}>
     <circle class="white" r="1" fill="#e3e9f2"/>
     <circle cy="0.06" r="0.92" fill="#ffffff"/>
     <circle class="pupil" cx={@place.x} cy={@place.y} r={pupil_radius} fill="#0b0d16"/>

@@ -14,7 +14,7 @@ pub view Portrait(snapshot: Snapshot, margin: Int = 50, ...svg) {
   <svg class="snapshot" viewBox="{@frame.x} {@frame.y} {@frame.size} {@frame.size}" ...>
     <rect x={@frame.x} y={@frame.y} width={@frame.size} height={@frame.size} fill="#12587c"/>
     <Drawing parts={snapshot.figure.parts()}/>
-    <Eyes eyes={snapshot.eyes()}/>
+    <Eyes eyes={snapshot.eyes()} faded={snapshot.bystanders()}/>
   </svg>
 }
 
