@@ -1,0 +1,53 @@
+import math { pi }
+import ./body { home }
+import ./plane { vector }
+import ./poses { five_moods, toast_of, two_moods }
+import ./sighting { sightings_of }
+
+fn seen(looks: [(Int, Int)]) -> List<Sighting> { sightings_of(toast_of(looks).crowd.faces()) }
+
+fn said(chatter: Chatter) -> List<Text> {
+  readings = chatter.bubbles.map(bubble => bubble.sighting.reading)
+  readings.map(reading => "{reading.expression.title} {reading.strength}")
+}
+
+test "the three strongest faces that aren't bored get the bubbles" {
+  var chatter = Chatter()
+  expect chatter.hear(seen(five_moods), Body {}) == [3, 4, 1]
+  expect said(chatter) == ["Despair 100", "Shock 95", "Suspicion 90"]
+}
+
+test "between equally strong faces, those with the oldest eyes get the bubbles" {
+  var chatter = Chatter()
+  expect chatter.hear(seen(List.filled(10, (0, 0))), Body {}) == [0, 1, 2]
+}
+
+test "a bubble isn't changed or pushed out by a stronger face, even its own" {
+  var chatter = Chatter()
+  _ = chatter.hear(seen([(80, 0), (80, 0), (0, 20), (0, 20)]), Body {})
+  before = copy chatter.bubbles
+  expect chatter.hear(seen(five_moods), Body { angle: 1.0 }) == [3]
+  expect chatter.bubbles[..2] == before
+
+  chatter.pop(1)
+  expect chatter.hear(seen(five_moods), Body {}) == [4]
+  expect said(chatter) == ["Suspicion 80", "Despair 100", "Shock 95"]
+}
+
+test "a bubble reaches for its face, wherever the figure has swung and turned to" {
+  var chatter = Chatter()
+  _ = chatter.hear(seen(two_moods), Body { position: home + vector(100.0, -150.0), angle: pi })
+
+  // Upside down, A and B are at (525, 340), and C and D at (395, 220).
+  [despair, suspicion] = chatter.bubbles.map(bubble => bubble.perch) else panic("there are two")
+  expect (despair.tip - vector(525.0, 370.0)).length() < 0.01
+  expect despair.lane == 2 and despair.is_below and not despair.leans_left
+  expect (suspicion.tip - vector(395.0, 190.0)).length() < 0.01
+  expect suspicion.lane == 0 and not suspicion.is_below and suspicion.leans_left
+}
+
+test "wherever the figure is, three faces get three lanes" (x: i16, y: i16, angle: i8) {
+  var chatter = Chatter()
+  _ = chatter.hear(seen(five_moods), Body { position: vector(F64(x), F64(y)), angle: F64(angle) })
+  expect Set.of(chatter.bubbles.map(bubble => bubble.perch.lane)).size == 3
+}

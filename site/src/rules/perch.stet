@@ -1,0 +1,43 @@
+// Where a speech bubble goes. The stage is cut into level lanes, and each bubble has one to itself,
+// so they stay off each other at any size of window. The style sheet fits a bubble into its lane.
+import ./body { Body, stage_size }
+import ./crowd { Face }
+import ./plane { Vector, vector }
+
+pub const lane_count = 4
+const lane_height = stage_size / F64(lane_count)
+
+pub type Lane = Int where 0 <= it < lane_count
+
+// `tip` is the point of the stage that the tail reaches for, just above the face or just below it.
+pub data Perch { lane: Lane, tip: Vector, is_below: Bool, leans_left: Bool }
+
+// The nearest place to the face that's in a free lane. It leans away from the figure's middle.
+pub fn perch_near(face: Face, body: Body, taken: [Lane]) -> Perch? {
+  discs = face.eyes.map(eye => (body.point_at(eye.socket.middle()), F64(eye.socket.radius)))
+  x = discs.sum(((middle, _)) => middle.x) / F64(discs.size)
+  top = try discs.map(((middle, radius)) => middle.y - radius).min()
+  bottom = try discs.map(((middle, radius)) => middle.y + radius).max()
+
+  leans_left = x < body.position.x
+  var best: Perch? = none
+  for lane in 0..lane_count {
+    if taken.has(lane) { continue }
+    above = Perch { lane, tip: vector(x, top), is_below: false, leans_left }
+    below = Perch { lane, tip: vector(x, bottom), is_below: true, leans_left }
+    best = better_of(better_of(best, above), below)
+  }
+
+  best
+}
+
+fn better_of(best: Perch?, other: Perch) -> Perch {
+  if best is some(perch) and perch.awkwardness() <= other.awkwardness() { perch } else { other }
+}
+
+// How far the lane's edge is from the face. Covering the face counts double.
+fn Perch.awkwardness(self) -> F64 {
+  lane_top = F64(@lane) * lane_height
+  gap = if @is_below { lane_top - @tip.y } else { @tip.y - lane_top - lane_height }
+  max(gap, -2.0 * gap)
+}
