@@ -1,6 +1,7 @@
 @import "stet/look";
 @import "./styles/frame.css";
 @import "./styles/tank.css";
+@import "./styles/bubbles.css";
 @import "./styles/tools.css";
 @import "./styles/album.css";
 @import "./styles/dialogs.css";

@@ -8,6 +8,7 @@ import ./rules/eye { Eye }
 import ./speaker { Speaker, WebAudio }
 import ./stage
 import ./views/album_page { AlbumPage, LatestCatch }
+import ./views/bubbles { Bubbles }
 import ./views/keys { KeyList }
 import ./views/masthead { Masthead }
 import ./views/save_button
@@ -51,7 +52,7 @@ view Page() {
     <Masthead/>
     <section class="tank" aria-label="The toy">
       <Scenery/>
-      <div class="water"><Scene/></div>
+      <div class="water"><Scene/><Bubbles/></div>
       <SoundButton/>
       <LatestCatch/>
       <Mood/>

@@ -19,14 +19,17 @@ pub fn look_at(design: Design) {
     if read_eyes(face.eyes) is some(reading) and (old @album).wants(reading) { keep(design) called }
   }
 
-  wanted = sightings_of(design.crowd.faces()).filter(seen => @album.wants(seen.reading))
-  if wanted.is_empty() { return }
+  readings = sightings_of(design.crowd.faces()).map(sighting => sighting.reading)
+  wanted = readings.filter(reading => @album.wants(reading))
+  strongest = wanted.first() else return
+  first_catch = wanted.first_where(reading => not @album.entries.has(reading.expression))
+  keep(design)
 
   // A first catch is bigger news than a better one, so it goes before it and isn't pushed aside.
-  first = wanted.first_where(seen => not @album.entries.has(seen.reading.expression))
-  keep(design)
-  if first is not none or @latest?.is_first != true {
-    show_off(Catch { expression: (first else wanted[0]).reading.expression, is_first: first is not none })
+  if first_catch is some(reading) {
+    show_off(Catch { expression: reading.expression, is_first: true })
+  } else if @latest?.is_first != true {
+    show_off(Catch { expression: strongest.expression, is_first: false })
   }
 }
 

@@ -10,6 +10,7 @@ import ./rules/press { Press }
 import ./rules/shake { Shake }
 import ./rules/toy { Toy }
 import ./rules/wardrobe { first_wardrobe }
+import ./speech
 import ./workshop
 
 // Who has hold of the figure.
@@ -54,6 +55,7 @@ fn follow_other_tab() {
 fn show(next: Design) {
   if next.figure != @figure { drop_in(next.figure) }
   @toy.crowd = next.crowd
+  speech.clear()
 }
 
 // This starts from what's saved now, so it can't undo another tab's work on another figure.
@@ -98,6 +100,7 @@ fn advance(seconds: F64) {
   frame = design()
   rattle.play(clacks)
   camera.look_at(frame)
+  speech.listen_to(@faces, @toy.body)
 }
 
 fn next_grip(seconds: F64) -> Grip? {

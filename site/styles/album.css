@@ -111,9 +111,9 @@ button.photo:hover {
 .latest {
   --tilt: 5deg;
   position: absolute;
-  top: 1.25rem;
-  right: 1.25rem;
-  width: 9.25rem;
+  top: var(--print-inset);
+  right: var(--print-inset);
+  width: var(--print-size);
   pointer-events: none;
 }
 

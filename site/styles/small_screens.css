@@ -56,10 +56,13 @@
     font-size: 1.125rem;
   }
 
+  .tank {
+    --print-size: 5.75rem;
+    --print-inset: 0.75rem;
+  }
+
   .latest {
     top: 0.875rem;
-    right: 0.75rem;
-    width: 5.75rem;
   }
 
   .latest .name {

@@ -1,6 +1,8 @@
 /* The tank. */
 
 .tank {
+  --print-size: 9.25rem;
+  --print-inset: 1.25rem;
   grid-area: tank;
   position: relative;
   isolation: isolate;
@@ -57,6 +59,7 @@
 
 /* The stage is the largest square that fits, and the figure may swing out past its edges. */
 .water {
+  position: relative;
   container-type: size;
   display: grid;
   justify-items: center;

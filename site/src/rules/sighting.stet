@@ -3,7 +3,11 @@ import ./crowd { Face }
 import ./expression { Reading, read_eyes }
 
 // `number` is the face's place among the crowd's faces.
-pub type Sighting { pub readonly number: Int, pub readonly face: Face, pub readonly reading: Reading }
+pub type Sighting {
+  pub readonly number: Int,
+  pub readonly face: Face,
+  pub readonly reading: Reading,
+}
   claim read_eyes(@face.eyes) == @reading
 
 // The faces that are pulling an expression, strongest first. Those that tie stay in their order.

@@ -5,9 +5,13 @@ import ./design { Design }
 import ./eye { Eye, Socket }
 import ./figure { Figure }
 
-// The version before crowds saved only `figure` and `face`, so its snapshots are all one face. A tab
-// that still runs it reads the same two from these, and gives them the right name.
-pub type Snapshot { pub readonly figure: Figure, pub readonly face: Face = Crowd(), crowd: Crowd? = none }
+// The version before crowds saved only `figure` and `face`, so its snapshots are all one face. A
+// tab that still runs it reads the same two from these, and gives them the right name.
+pub type Snapshot {
+  pub readonly figure: Figure,
+  pub readonly face: Face = Crowd(),
+  crowd: Crowd? = none,
+}
   claim if @crowd is some(crowd) {
     not @face.eyes.is_empty()
       and every eye in @face.eyes { crowd.eyes.any(shown => looks_the_same(shown, eye)) }

@@ -19,7 +19,9 @@ pub view Drawing(parts: [Part]) {
 
 pub view Eyes(eyes: [Eye], faded: [Socket] = []) {
   // The rims go down first, so that a large eye's never covers a small one that touches it.
-  for i, eye in eyes key i { <Rim socket={eye.socket} opacity={opacity_of(eye, faded)}/> }
+  for i, eye in eyes key i {
+    <Rim socket={eye.socket} opacity={opacity_of(eye, faded)}/>
+  }
   for i, eye in eyes key i { <GooglyEye eye={eye} opacity={opacity_of(eye, faded)}/> }
 }
 

@@ -18,14 +18,35 @@ pub view Portrait(snapshot: Snapshot, margin: Int = 50, ...svg) {
   </svg>
 }
 
+// Just a face's eyes, upright. The box has room for their rims.
+pub view Still(eyes: [Eye]) {
+  Edges { left, right, top, bottom } = edges_of(eyes)
+  rim = (eyes.map(eye => eye.socket.radius).max() else 0) / 6 + 1
+
+  <svg
+    class="still"
+    viewBox="{left - rim} {top - rim} {right - left + 2 * rim} {bottom - top + 2 * rim}"
+    aria-hidden="true"
+  >
+    <Eyes eyes={eyes}/>
+  </svg>
+}
+
+data Edges { left: Int, right: Int, top: Int, bottom: Int }
 data Square { x: Int, y: Int, size: Int }
+
+fn edges_of(eyes: [Eye]) -> Edges {
+  Edges {
+    left: eyes.map(eye => eye.socket.x - eye.socket.radius).min() else 0,
+    right: eyes.map(eye => eye.socket.x + eye.socket.radius).max() else 0,
+    top: eyes.map(eye => eye.socket.y - eye.socket.radius).min() else 0,
+    bottom: eyes.map(eye => eye.socket.y + eye.socket.radius).max() else 0,
+  }
+}
 
 // The eyes sit a little above the middle, which leaves room for a mouth.
 fn frame_round(eyes: [Eye], margin: Int) -> Square {
-  left = eyes.map(eye => eye.socket.x - eye.socket.radius).min() else 0
-  right = eyes.map(eye => eye.socket.x + eye.socket.radius).max() else 0
-  top = eyes.map(eye => eye.socket.y - eye.socket.radius).min() else 0
-  bottom = eyes.map(eye => eye.socket.y + eye.socket.radius).max() else 0
+  Edges { left, right, top, bottom } = edges_of(eyes)
   size = max(right - left, bottom - top) + 2 * margin
   Square { x: (left + right - size) / 2, y: (top + bottom - size) / 2 + margin / 3, size }
 }

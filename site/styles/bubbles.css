@@ -1,0 +1,94 @@
+/* The speech bubbles. They lie over the water, where the stage is 100cqmin square. */
+
+.bubbles {
+  position: absolute;
+  inset: 0;
+  z-index: 1;
+  font-size: min(6.5cqmin, clamp(0.8125rem, 3cqmin, 1.0625rem));
+  pointer-events: none;
+}
+
+/* A bubble's box includes its tail. It goes as near to the tip as it can without leaving its lane. */
+.bubble {
+  --lane-height: calc(100cqmin / var(--lanes));
+  --width: 8.75em;
+  --height: min(var(--lane-height) - 1px, 4.5em);
+  --tail: 0.5em;
+  --tip-x: calc(50cqw + (var(--x) - 0.5) * 100cqmin);
+  --tip-y: calc(var(--y) * 100cqmin);
+  --wanted-top: calc(var(--tip-y) - var(--height));
+  --wanted-left: calc(var(--tip-x) - 1.5em);
+  --lane-top: calc(var(--lane) * var(--lane-height));
+  --top: clamp(var(--lane-top) + 0.5px, var(--wanted-top), var(--lane-top) + var(--lane-height) - var(--height) - 0.5px);
+
+  /* One that's level with the Sound button or the print keeps out of that corner. Multiplying by 999
+     turns "it begins above the corner's end" into the corner's whole width. */
+  --sound-corner: 3.75rem;
+  --print-width: calc(var(--print-size) + var(--print-inset) + 0.75rem);
+  --print-height: calc(var(--print-size) + var(--print-inset) + 2.5rem);
+  --left-margin: clamp(0.25rem, (var(--sound-corner) - var(--top)) * 999, var(--sound-corner));
+  --right-margin: clamp(0.25rem, (var(--print-height) - var(--top)) * 999, var(--print-width));
+  --left: clamp(var(--left-margin), var(--wanted-left), 100cqw - var(--right-margin) - var(--width));
+
+  position: absolute;
+  top: var(--top);
+  left: var(--left);
+  width: var(--width);
+  height: var(--height);
+  padding-bottom: var(--tail);
+  color: hsl(var(--hue) 70% 55%);
+}
+
+.bubble.below {
+  --wanted-top: var(--tip-y);
+  padding: var(--tail) 0 0;
+}
+
+.bubble.leans-left {
+  --wanted-left: calc(var(--tip-x) + 1.5em - var(--width));
+}
+
+.bubble::before {
+  content: "";
+  position: absolute;
+  bottom: 0;
+  left: clamp(0.75em, var(--tip-x) - var(--left) - 0.5em, 100% - 1.75em);
+  width: 1em;
+  height: calc(var(--tail) + 1px);
+  background: currentColor;
+  clip-path: polygon(0 0, 100% 0, 50% 100%);
+}
+
+.bubble.below::before {
+  top: 0;
+  rotate: 180deg;
+}
+
+.bubble p {
+  display: grid;
+  grid-template: auto minmax(0, 1fr) / minmax(0, 1fr) auto;
+  place-items: center;
+  column-gap: 0.25em;
+  height: 100%;
+  margin: 0;
+  padding: 0 0.5em 0.125em;
+  border: 2px solid;
+  border-radius: 0.875em;
+  background: #fffaf0;
+  line-height: 1.25;
+}
+
+.bubble strong {
+  grid-column: 1 / -1;
+  color: var(--ink);
+  font-weight: 700;
+}
+
+.bubble span {
+  color: var(--ink);
+}
+
+.bubble .still {
+  width: 100%;
+  height: 100%;
+}
