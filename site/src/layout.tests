@@ -2,8 +2,9 @@
 import json
 import random
 import test_tabs { BoundingBox, BrowserTab, css, open_blank_tab, wait }
-import ./helpers { Silence, stage }
+import ./helpers { Pose, Silence, pose_of, stage }
 import ./rules/doodle { most_points }
+import ./rules/poses { toast_of }
 import ./speaker { Speaker }
 
 with test_tabs, Speaker = Silence {}
@@ -20,8 +21,8 @@ fn window_of(width: Int, height: Int) -> BoundingBox {
 }
 
 // A touch screen gets taller buttons.
-fn open_on(has_touch: Bool) -> BrowserTab {
-  tab = open_blank_tab()
+fn open_on(has_touch: Bool, browser: Str = "tab") -> BrowserTab {
+  tab = open_blank_tab(browser: browser)
   if has_touch { tab.add_touch_screen() }
   tab.visit("/")
   tab
@@ -141,4 +142,126 @@ test "Add an eye stays under the finger while the count of faces grows" {
   for _ in 0..27 { tab.press("e") }
   expect tab.has_text(css(".eye-count"), " faces") and tab.bounding_box("Add an eye") == before
   expect not tab.bounding_box(css(".eye-count")).overlaps(tab.bounding_box(css(".sizer")))
+}
+
+// Whether each bubble is inside the tank, by itself, and has room for words that are large enough.
+fn are_bubbles_readable(tab: BrowserTab) -> Bool {
+  (tank, bubbles) = (tab.bounding_box(css(".tank")), tab.bounding_boxes(css(".bubble")))
+  others = tab.bounding_boxes(css(".tank button, .latest .photo, .latest .news, .mood"))
+  contents = tab.bounding_boxes(css(".bubble p > *"))
+  bubbles.all(bubble => {
+    is_within(bubble, tank)
+      and bubbles.count(it => it.overlaps(bubble)) == 1
+      and not others.any(it => it.overlaps(bubble))
+      and contents.count(it => is_within(it, bubble) and it.height >= 14.0) == 3
+  })
+}
+
+test "thirty eyes that are shaken have up to three bubbles, which can all be read" {
+  set_time_limit(120s)
+  (width, height) = each((568, 320), (390, 844), (1366, 768))
+  tab = open_on(has_touch: width < 1000)
+  tab.resize(width, height)
+
+  // The print is larger for a moment as it pops up, and then lies under any bubble that it meets.
+  tab.set_reduced_motion(true)
+  tab.click("Toast")
+  tab.type("Size of the next eye", "15")
+  for _ in 0..30 { tab.click("Add an eye") }
+  tab.set_frame_rate(30)
+  tab.click("Shake")
+  var most = 0
+  for _ in 0..12 {
+    wait(300ms)
+    count = tab.count(css(".bubble"))
+    most = max(most, count)
+    if count > 0 { expect are_bubbles_readable(tab) }
+  }
+
+  expect most == 3
+}
+
+// Holds the toast at a point of the stage, and gives it three faces that all look one way.
+fn held_at(x: F64, y: F64, look: (Int, Int), browser: Str = "tab") -> BrowserTab {
+  tab = open_on(has_touch: true, browser: browser)
+  tab.set_reduced_motion(true)
+  tab.click("Toast")
+  pose = pose_of(tab)
+  tab.point_at(stage(), pose.x, pose.y)
+  tab.pointer_down()
+  tab.point_at(stage(), x, y)
+  wait(1s)
+  tab.store(:local, "design", json.encode(toast_of(List.filled(6, look))))
+  wait(20ms)
+  tab
+}
+
+// Exasperation is the longest name.
+fn exasperated_at(x: F64, y: F64) -> BrowserTab {
+  tab = held_at(x, y, look: (0, -100))
+  expect tab.texts(css(".bubble strong, .latest .name")).count(it => it.contains("Exasp")) == 4
+  tab
+}
+
+test "in any window, bubbles can be read even with the figure in a corner" {
+  set_time_limit(120s)
+  (x, y) = each((0.0, 0.0), (720.0, 0.0), (720.0, 200.0), (720.0, 720.0))
+  tab = exasperated_at(x, y)
+  var spoiled = List<(Int, Int)>()
+  for (width, height) in windows() + [(340, 700), (390, 844)] {
+    tab.resize(width, height)
+    if not are_bubbles_readable(tab) { spoiled.push((width, height)) }
+  }
+
+  expect tab.count(css(".bubble")) == 3 and spoiled == []
+}
+
+test "a bubble is near its face, and not on it, whatever the tank's shape" {
+  tab = exasperated_at(each(250.0, 400.0), 410.0)
+  for (width, height) in [(568, 320), (390, 844), (1088, 1080), (1366, 768), (1920, 600)] {
+    tab.resize(width, height)
+    bubble = tab.bounding_boxes(css(".bubble"))[0]
+    face = tab.bounding_boxes(css(".tie"))[0]
+    unit = tab.bounding_box(stage()).width / 720.0
+    gap = max(bubble.y - face.y - face.height, face.y - bubble.y - bubble.height)
+    expect -40.0 * unit < gap < 70.0 * unit
+    expect bubble.x < face.x + face.width / 2.0 < bubble.x + bubble.width
+  }
+}
+
+// Where the figure is, and what the page says, after a drag or a tap from a point of the stage.
+fn after_press(tab: BrowserTab, x: F64, y: F64, is_drag: Bool) -> (Pose, List<Text>) {
+  tab.point_at(stage(), x, y)
+  tab.pointer_down()
+  if is_drag {
+    tab.point_at(stage(), x, y + 100.0)
+    wait(1s)
+    expect tab.count(css("#stage.dragging")) == 1
+  }
+
+  tab.pointer_up()
+  (pose_of(tab), tab.texts(css(".eye-count, .hint")))
+}
+
+test "a tap or a drag that starts on a bubble does what it would without it" {
+  set_time_limit(120s)
+  (width, height) = each((568, 320), (390, 844), (1366, 768))
+  is_drag = each(true, false)
+  tab = exasperated_at(360.0, 410.0)
+  tab.pointer_up()
+  tab.resize(width, height)
+
+  // This is the point of the stage that's under the middle of the first bubble.
+  (bubble, square) = (tab.bounding_boxes(css(".bubble"))[0], tab.bounding_box(stage()))
+  x = (bubble.x + bubble.width / 2.0 - square.x) * 720.0 / square.width
+  y = (bubble.y + bubble.height / 2.0 - square.y) * 720.0 / square.width
+  (pose, words) = after_press(tab, x, y, is_drag)
+  tab.close()
+
+  bored = held_at(360.0, 410.0, look: (0, 100), browser: "another")
+  bored.pointer_up()
+  bored.resize(width, height)
+  expect bored.count(css(".bubble")) == 0
+  (plain_pose, plain_words) = after_press(bored, x, y, is_drag)
+  expect words == plain_words and (pose.x - plain_pose.x).hypot(pose.y - plain_pose.y) < 1.0
 }
