@@ -1,14 +1,10 @@
 // Watches every face in every frame, and keeps the album.
 import storage
 import widgets/dialog
-import ./rules/album { Album, read_snapshots, with_offer }
+import ./rules/album { Album, Catch, read_snapshots, with_offer }
 import ./rules/design { Design }
-import ./rules/expression { Expression, read_eyes }
-import ./rules/sighting { sightings_of }
+import ./rules/expression { read_eyes }
 import ./rules/snapshot { Snapshot, snapshots_of }
-
-// A snapshot that has just gone into the album, as the first of its kind or as a better one.
-pub data Catch { expression: Expression, is_first: Bool }
 
 live saved = storage.slot("album", List<Snapshot>(), from_text: read_snapshots)
 pub live album = Album.of(@saved.value)
@@ -19,18 +15,11 @@ pub fn look_at(design: Design) {
     if read_eyes(face.eyes) is some(reading) and (old @album).wants(reading) { keep(design) called }
   }
 
-  readings = sightings_of(design.crowd.faces()).map(sighting => sighting.reading)
-  wanted = readings.filter(reading => @album.wants(reading))
-  strongest = wanted.first() else return
-  first_catch = wanted.first_where(reading => not @album.entries.has(reading.expression))
+  caught = @album.news_in(design.crowd.faces()) else return
   keep(design)
 
-  // A first catch is bigger news than a better one, so it goes before it and isn't pushed aside.
-  if first_catch is some(reading) {
-    show_off(Catch { expression: reading.expression, is_first: true })
-  } else if @latest?.is_first != true {
-    show_off(Catch { expression: strongest.expression, is_first: false })
-  }
+  // A first catch is bigger news than a better one, so it isn't pushed aside.
+  if caught.is_first or @latest?.is_first != true { show_off(caught) }
 }
 
 // This starts from what's saved now, since another tab may have caught something better.

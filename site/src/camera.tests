@@ -3,6 +3,7 @@ import test_tabs { becomes_true, css, open_blank_tab, open_tab, wait }
 import ./helpers {
   Silence, album_of, numbers_in, open_still, open_with_album, percent_in, pupils_in, tap_at,
 }
+import ./rules/expression { Expression }
 import ./rules/eye { Socket }
 import ./rules/crowd { Crowd }
 import ./rules/poses { snapshot_of }

@@ -1,9 +1,14 @@
 // The strongest example of each expression that has been seen.
 import json { RawJson }
+import ./crowd { Face }
 import ./expression { Expression, Reading, Strength, read_eyes }
+import ./sighting { Sighting, goes_before, sightings_of }
 import ./snapshot { Snapshot }
 
 pub data Entry { snapshot: Snapshot, strength: Strength }
+
+// A snapshot that goes into the album, as the first of its kind or as a better one.
+pub data Catch { expression: Expression, is_first: Bool }
 
 // A map has one entry to a key, so there's no room for a second example. Each entry's name and
 // strength are those of the pupils in its own snapshot's face.
@@ -52,6 +57,36 @@ pub fn Album.wants(self, reading: Reading) -> Bool {
   reading.strength > @best(reading.expression)
 }
 
+// The catch to show off, if any of these faces beats the album. A first catch goes before a better
+// one, and otherwise the strongest goes first.
+pub fn Album.news_in(self, faces: [Face]) -> Catch? {
+  claim (result is none) == (every face in faces { @is_at_least(read_eyes(face.eyes)) })
+  claim if result is some(caught) {
+    caught.is_first == not @entries.has(caught.expression) and any seen in sightings_of(faces) {
+      seen.reading.expression == caught.expression and @is_best_news(seen, sightings_of(faces))
+    }
+  }
+
+  sightings = sightings_of(faces)
+  if sightings.first_where(it => not @entries.has(it.reading.expression)) is some(seen) {
+    prove @is_best_news(seen, sightings)
+    return Catch { expression: seen.reading.expression, is_first: true }
+  }
+
+  seen = try sightings.first_where(it => @wants(it.reading))
+  prove @is_best_news(seen, sightings)
+  Catch { expression: seen.reading.expression, is_first: false }
+}
+
+spec fn Album.is_best_news(self, shown: Sighting, sightings: [Sighting]) -> Bool {
+  is_first = not @entries.has(shown.reading.expression)
+  not @is_at_least(shown.reading) and every other in sightings {
+    is_other_first = not @entries.has(other.reading.expression)
+    @is_at_least(other.reading)
+      or (if is_first == is_other_first { not goes_before(other, shown) } else { is_first })
+  }
+}
+
 spec fn Album.is_at_least(self, seen: Reading?) -> Bool {
   reading = seen else return true
   entry = @entries.get(reading.expression) else return false
@@ -98,7 +133,18 @@ pub fn with_offer(saved: [Snapshot], offered: [Snapshot]) -> List<Snapshot> {
   }
 
   var album = Album.of(saved)
-  for snapshot in offered { album.offer(snapshot) }
+  for at, snapshot in offered {
+    invariant every seen in saved { album.is_at_least(read_eyes(seen.face.eyes)) }
+    invariant every seen in offered[..at] { album.is_at_least(read_eyes(seen.face.eyes)) }
+    invariant every _, entry in album.entries {
+      ((any seen in offered { identical(entry.snapshot, seen) })
+          and not does_justice(saved, entry.snapshot))
+        or any seen in saved { identical(entry.snapshot, seen) }
+    }
+
+    album.offer(snapshot)
+  }
+
   album.snapshots()
 }
 

@@ -2,7 +2,7 @@
 import json { Json }
 import ./body { Body }
 import ./eye { Coordinate, Eye, Radius, Socket, smallest_radius }
-import ./grouping { group_into_faces }
+import ./grouping { group_into_faces, is_some_of }
 import ./plane { Vector }
 
 part proofs/crowd
@@ -39,8 +39,20 @@ pub fn Crowd.new(sockets: [Socket] = []) -> Crowd {
 
 // The face with the oldest eye comes first.
 pub fn Crowd.faces(self) -> List<Face> {
-  groups = group_into_faces(@eyes.map(eye => eye.socket))
-  groups.map(numbers => Crowd { eyes: numbers.map(number => @eyes[number]) })
+  spec groups = group_into_faces(@sockets())
+  claim result.size == groups.size
+  claim every i, face in result { identical(face.eyes, groups[i].map(number => @eyes[number])) }
+
+  group_into_faces(@sockets()).map(numbers => @face_of(numbers))
+}
+
+fn Crowd.sockets(self) -> List<Socket> { @eyes.map(eye => eye.socket) }
+
+fn Crowd.face_of(self, numbers: [Int]) -> Face {
+  proved require is_some_of(numbers, @eyes.size)
+  claim identical(result.eyes, numbers.map(number => @eyes[number]))
+
+  Crowd { eyes: numbers.map(number => @eyes[number]) }
 }
 
 pub fn Crowd.is_full(self) -> Bool { @eyes.size == most_eyes }

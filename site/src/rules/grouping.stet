@@ -6,6 +6,8 @@ data Pair { older: Int, younger: Int }
 
 // The numbers of each face's eyes, oldest first. The face with the oldest eye comes first.
 pub fn group_into_faces(sockets: [Socket]) -> List<List<Int>> {
+  claim is_partition(result, sockets.size)
+
   pairs = pair_up(sockets)
   gather(sockets.map(socket => pair_to_join(socket, sockets, pairs)))
 }
@@ -23,10 +25,46 @@ fn pair_up(sockets: [Socket]) -> List<Pair> {
 
 // Older eyes are tried first, so they win a tie.
 fn nearest_pair(sockets: [Socket], is_free: [Bool]) -> Pair? {
+  require is_free.size == sockets.size
+  claim if result is some(pair) { can_pair(pair.older, pair.younger, sockets, is_free) }
+  claim every older in 0..sockets.size {
+    every younger in 0..sockets.size {
+      not can_pair(older, younger, sockets, is_free)
+        or (result is some(pair) and is_no_worse(pair, older, younger, sockets))
+    }
+  }
+
   var best: Pair? = none, least = 0
   for older in 0..sockets.size {
+    invariant if best is some(pair) {
+      can_pair(pair.older, pair.younger, sockets, is_free)
+        and pair.older < older
+        and least == span(sockets[pair.older], sockets[pair.younger])
+    }
+
+    invariant every a in 0..older {
+      every b in 0..sockets.size {
+        not can_pair(a, b, sockets, is_free)
+          or (best is some(pair) and is_no_worse(pair, a, b, sockets))
+      }
+    }
+
     if not is_free[older] { continue }
     for younger in older + 1..sockets.size {
+      invariant if best is some(pair) {
+        can_pair(pair.older, pair.younger, sockets, is_free)
+          and (pair.older, pair.younger) < (older, younger)
+          and least == span(sockets[pair.older], sockets[pair.younger])
+      }
+
+      invariant every a in 0..=older {
+        every b in 0..sockets.size {
+          (a == older and b >= younger)
+            or not can_pair(a, b, sockets, is_free)
+            or (best is some(pair) and is_no_worse(pair, a, b, sockets))
+        }
+      }
+
       if not is_free[younger] or not are_side_by_side(sockets[older], sockets[younger]) { continue }
       distance = distance_squared(sockets[older], sockets[younger])
       if best is none or distance < least {
@@ -50,9 +88,27 @@ fn pair_to_join(socket: Socket, sockets: [Socket], pairs: [Pair]) -> Pair? {
 
 // Eyes that have joined the same pair are a face. So are eyes that had no pair to join.
 fn gather(joined: [Pair?]) -> List<List<Int>> {
+  claim is_partition(result, joined.size)
+  claim every face in result {
+    every member in face {
+      every eye in 0..joined.size { face.has(eye) == (joined[eye] == joined[member]) }
+    }
+  }
+
   eyes = List.filled_by(joined.size, eye => eye)
   firsts = eyes.filter(eye => not joined[..eye].has(joined[eye]))
-  firsts.map(first => eyes.filter(eye => joined[eye] == joined[first]))
+  faces = firsts.map(first => eyes.filter(eye => joined[eye] == joined[first]))
+  prove every eye in 0..joined.size {
+    any face in faces { face.has(eye) }
+  } by {
+    if joined.find(joined[eye]) is some(first) {
+      prove eyes[first] == first and eyes[eye] == eye
+      prove firsts.has(first)
+      if firsts.find(first) is some(at) { prove faces[at].has(eye) }
+    }
+  }
+
+  faces
 }
 
 fn are_side_by_side(a: Socket, b: Socket) -> Bool { (a.x - b.x).abs() >= (a.y - b.y).abs() }
@@ -61,3 +117,40 @@ fn distance_squared(a: Socket, b: Socket) -> Int {
   (across, down) = (a.x - b.x, a.y - b.y)
   across * across + down * down
 }
+
+// Whether each of `count` eyes is in exactly one face, and both eyes and faces are oldest first.
+pub spec fn is_partition(faces: [List<Int>], count: Int) -> Bool {
+  (every face in faces { is_some_of(face, count) })
+    and (every eye in 0..count {
+      any face in faces { face.has(eye) }
+    })
+    and every later in 0..faces.size {
+      every earlier in 0..later {
+        faces[earlier][0] < faces[later][0]
+          and every eye in faces[earlier] { not faces[later].has(eye) }
+      }
+    }
+}
+
+pub spec fn is_some_of(face: [Int], count: Int) -> Bool {
+  1 <= face.size <= count
+    and (every eye in face { 0 <= eye < count })
+    and every later in 0..face.size {
+      every earlier in 0..later { face[earlier] < face[later] }
+    }
+}
+
+spec fn can_pair(older: Int, younger: Int, sockets: [Socket], is_free: [Bool]) -> Bool {
+  0 <= older < younger < sockets.size
+    and is_free[older]
+    and is_free[younger]
+    and (sockets[older].x - sockets[younger].x).abs()
+      >= (sockets[older].y - sockets[younger].y).abs()
+}
+
+spec fn is_no_worse(pair: Pair, older: Int, younger: Int, sockets: [Socket]) -> Bool {
+  (span(sockets[pair.older], sockets[pair.younger]), pair.older, pair.younger)
+    <= (span(sockets[older], sockets[younger]), older, younger)
+}
+
+spec fn span(a: Socket, b: Socket) -> Int { (a.x - b.x) * (a.x - b.x) + (a.y - b.y) * (a.y - b.y) }

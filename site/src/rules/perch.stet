@@ -14,6 +14,9 @@ pub data Perch { lane: Lane, tip: Vector, is_below: Bool, leans_left: Bool }
 
 // The nearest place to the face that's in a free lane. It leans away from the figure's middle.
 pub fn perch_near(face: Face, body: Body, taken: [Lane]) -> Perch? {
+  claim if result is some(perch) { not taken.has(perch.lane) }
+  claim if not face.eyes.is_empty() and taken.size < lane_count { result is not none }
+
   discs = face.eyes.map(eye => (body.point_at(eye.socket.middle()), F64(eye.socket.radius)))
   x = discs.sum(((middle, _)) => middle.x) / F64(discs.size)
   top = try discs.map(((middle, radius)) => middle.y - radius).min()

@@ -25,6 +25,13 @@ fn looks_the_same(a: Eye, b: Eye) -> Bool {
 
 // One for each face, in the faces' order.
 pub fn snapshots_of(design: Design) -> List<Snapshot> {
+  claim result.size == design.crowd.faces().size
+  claim every i, snapshot in result {
+    identical(snapshot.face, design.crowd.faces()[i])
+      and identical(snapshot.figure, design.figure)
+      and identical(snapshot.eyes(), design.crowd.eyes)
+  }
+
   design.crowd.faces().map(face => Snapshot { figure: design.figure, face, crowd: design.crowd })
 }
 

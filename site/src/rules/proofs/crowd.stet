@@ -2,6 +2,8 @@
 // a slip in those would pass. This says what they're for, in other words.
 part of crowd
 
+import ../expression { read_eyes }
+
 spec fn is_inside(socket: Socket, x: Int, y: Int) -> Bool {
   (x - socket.x) * (x - socket.x) + (y - socket.y) * (y - socket.y) < socket.radius * socket.radius
 }
@@ -60,4 +62,63 @@ proof fn products_grow(a: Int, more_than_a: Int, b: Int, more_than_b: Int) {
 proof fn leg_is_shorter(leg: Int, other_leg: Int, length: Int) {
   require length > 0, leg * leg + other_leg * other_leg < length * length
   claim leg.abs() < length
+}
+
+spec fn is_in(eye: Eye, face: Face) -> Bool {
+  any it in face.eyes { it.socket == eye.socket }
+}
+
+pub proof fn every_eye_is_in_exactly_one_face(crowd: Crowd, number: Int) {
+  require 0 <= number < crowd.eyes.size
+
+  spec (eye, faces) = (crowd.eyes[number], crowd.faces())
+  claim any face in faces {
+    any it in face.eyes { identical(it, eye) }
+  }
+
+  claim every later in 0..faces.size {
+    every earlier in 0..later {
+      not (is_in(eye, faces[earlier]) and is_in(eye, faces[later]))
+    }
+  }
+
+  groups = group_into_faces(crowd.sockets())
+  prove every i, other in crowd.eyes { (other.socket == eye.socket) == (i == number) }
+  prove every i, face in faces { not is_in(eye, face) or groups[i].has(number) }
+  if groups.find_where(group => group.has(number)) is some(i)
+      and groups[i].find(number) is some(at) {
+    prove identical(faces[i].eyes[at], eye)
+  }
+}
+
+pub proof fn a_face_has_only_the_crowds_eyes(crowd: Crowd) {
+  claim every face in crowd.faces() {
+    face.eyes.size > 0 and every eye in face.eyes {
+      any it in crowd.eyes { identical(it, eye) }
+    }
+  }
+}
+
+// Whatever the other pupils do, a face is the same eyes with the same name and strength.
+pub proof fn other_pupils_have_no_say(before: Crowd, after: Crowd, number: Int) {
+  require after.eyes.size == before.eyes.size and 0 <= number < before.faces().size
+  require every i, eye in before.eyes { after.eyes[i].socket == eye.socket }
+  require every i, eye in before.eyes {
+    not is_in(eye, before.faces()[number]) or identical(after.eyes[i], eye)
+  }
+
+  claim after.faces().size == before.faces().size
+  claim read_eyes(after.faces()[number].eyes) == read_eyes(before.faces()[number].eyes)
+
+  prove identical(after.sockets(), before.sockets())
+  prove identical(after.faces()[number].eyes, before.faces()[number].eyes)
+}
+
+pub proof fn motion_never_changes_faces(before: Crowd, after: Crowd) {
+  require after.eyes.size == before.eyes.size
+  require every i, eye in before.eyes { after.eyes[i].socket == eye.socket }
+  claim after.faces().size == before.faces().size
+  claim every i, face in before.faces() { after.faces()[i].sockets() == face.sockets() }
+
+  prove identical(after.sockets(), before.sockets())
 }
