@@ -7,14 +7,35 @@ data Pair { older: Int, younger: Int }
 // The numbers of each face's eyes, oldest first. The face with the oldest eye comes first.
 pub fn group_into_faces(sockets: [Socket]) -> List<List<Int>> {
   claim is_partition(result, sockets.size)
+  claim every face in result {
+    every member in face {
+      every eye, socket in sockets {
+        face.has(eye)
+          == (pair_to_join(socket, sockets, pair_up(sockets))
+            == pair_to_join(sockets[member], sockets, pair_up(sockets)))
+      }
+    }
+  }
 
   pairs = pair_up(sockets)
   gather(sockets.map(socket => pair_to_join(socket, sockets, pairs)))
 }
 
 fn pair_up(sockets: [Socket]) -> List<Pair> {
+  // Each is the best of the eyes that the earlier ones left, and no more could be made.
+  claim every at, pair in result {
+    is_best_pair(pair, sockets, left_by(result[..at], sockets.size))
+  }
+
+  claim has_no_pair(sockets, left_by(result, sockets.size))
+
   var pairs = List<Pair>(), is_free = List.filled(sockets.size, true)
   while nearest_pair(sockets, is_free) is some(pair) {
+    invariant identical(is_free, left_by(pairs, sockets.size))
+    invariant every at, made in pairs {
+      is_best_pair(made, sockets, left_by(pairs[..at], sockets.size))
+    }
+
     is_free[pair.older] = false
     is_free[pair.younger] = false
     pairs.push(pair)
@@ -26,12 +47,10 @@ fn pair_up(sockets: [Socket]) -> List<Pair> {
 // Older eyes are tried first, so they win a tie.
 fn nearest_pair(sockets: [Socket], is_free: [Bool]) -> Pair? {
   require is_free.size == sockets.size
-  claim if result is some(pair) { can_pair(pair.older, pair.younger, sockets, is_free) }
-  claim every older in 0..sockets.size {
-    every younger in 0..sockets.size {
-      not can_pair(older, younger, sockets, is_free)
-        or (result is some(pair) and is_no_worse(pair, older, younger, sockets))
-    }
+  claim if result is some(pair) {
+    is_best_pair(pair, sockets, is_free)
+  } else {
+    has_no_pair(sockets, is_free)
   }
 
   var best: Pair? = none, least = 0
@@ -79,6 +98,13 @@ fn nearest_pair(sockets: [Socket], is_free: [Bool]) -> Pair? {
 
 // The pair that has the nearest eye, or the older in a tie. A paired eye is nearest to itself.
 fn pair_to_join(socket: Socket, sockets: [Socket], pairs: [Pair]) -> Pair? {
+  claim (result is none) == pairs.is_empty()
+  claim if result is some(joined) {
+    pairs.has(joined)
+      and (is_nearest(joined.older, socket, sockets, pairs)
+        or is_nearest(joined.younger, socket, sockets, pairs))
+  }
+
   pairs.min_by(pair => {
     older = (distance_squared(socket, sockets[pair.older]), pair.older)
     younger = (distance_squared(socket, sockets[pair.younger]), pair.younger)
@@ -138,6 +164,34 @@ pub spec fn is_some_of(face: [Int], count: Int) -> Bool {
     and every later in 0..face.size {
       every earlier in 0..later { face[earlier] < face[later] }
     }
+}
+
+// Which eyes are in none of these pairs.
+spec fn left_by(pairs: [Pair], count: Int) -> List<Bool> {
+  range_list(0, count).map(eye => every pair in pairs { pair.older != eye and pair.younger != eye })
+}
+
+spec fn is_best_pair(pair: Pair, sockets: [Socket], is_free: [Bool]) -> Bool {
+  can_pair(pair.older, pair.younger, sockets, is_free) and every older in 0..sockets.size {
+    every younger in 0..sockets.size {
+      not can_pair(older, younger, sockets, is_free) or is_no_worse(pair, older, younger, sockets)
+    }
+  }
+}
+
+spec fn has_no_pair(sockets: [Socket], is_free: [Bool]) -> Bool {
+  every older in 0..sockets.size {
+    every younger in 0..sockets.size { not can_pair(older, younger, sockets, is_free) }
+  }
+}
+
+// Whether no paired eye is nearer to `socket` than this one, or as near and older.
+spec fn is_nearest(eye: Int, socket: Socket, sockets: [Socket], pairs: [Pair]) -> Bool {
+  rank = (span(socket, sockets[eye]), eye)
+  every pair in pairs {
+    rank <= (span(socket, sockets[pair.older]), pair.older)
+      and rank <= (span(socket, sockets[pair.younger]), pair.younger)
+  }
 }
 
 spec fn can_pair(older: Int, younger: Int, sockets: [Socket], is_free: [Bool]) -> Bool {
