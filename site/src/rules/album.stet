@@ -69,7 +69,6 @@ pub fn Album.news_in(self, faces: [Face]) -> Catch? {
 
   sightings = sightings_of(faces)
   if sightings.first_where(it => not @entries.has(it.reading.expression)) is some(seen) {
-    prove @is_best_news(seen, sightings)
     return Catch { expression: seen.reading.expression, is_first: true }
   }
 

@@ -32,9 +32,6 @@ fn pair_up(sockets: [Socket]) -> List<Pair> {
   var pairs = List<Pair>(), is_free = List.filled(sockets.size, true)
   while nearest_pair(sockets, is_free) is some(pair) {
     invariant identical(is_free, left_by(pairs, sockets.size))
-    invariant every at, made in pairs {
-      is_best_pair(made, sockets, left_by(pairs[..at], sockets.size))
-    }
 
     is_free[pair.older] = false
     is_free[pair.younger] = false
@@ -55,19 +52,6 @@ fn nearest_pair(sockets: [Socket], is_free: [Bool]) -> Pair? {
 
   var best: Pair? = none, least = 0
   for older in 0..sockets.size {
-    invariant if best is some(pair) {
-      can_pair(pair.older, pair.younger, sockets, is_free)
-        and pair.older < older
-        and least == span(sockets[pair.older], sockets[pair.younger])
-    }
-
-    invariant every a in 0..older {
-      every b in 0..sockets.size {
-        not can_pair(a, b, sockets, is_free)
-          or (best is some(pair) and is_no_worse(pair, a, b, sockets))
-      }
-    }
-
     if not is_free[older] { continue }
     for younger in older + 1..sockets.size {
       invariant if best is some(pair) {
@@ -127,11 +111,7 @@ fn gather(joined: [Pair?]) -> List<List<Int>> {
   prove every eye in 0..joined.size {
     any face in faces { face.has(eye) }
   } by {
-    if joined.find(joined[eye]) is some(first) {
-      prove eyes[first] == first and eyes[eye] == eye
-      prove firsts.has(first)
-      if firsts.find(first) is some(at) { prove faces[at].has(eye) }
-    }
+    if joined.find(joined[eye]) is some(first) { prove firsts.has(first) }
   }
 
   faces

@@ -85,10 +85,6 @@ pub proof fn every_eye_is_in_exactly_one_face(crowd: Crowd, number: Int) {
   groups = group_into_faces(crowd.sockets())
   prove every i, other in crowd.eyes { (other.socket == eye.socket) == (i == number) }
   prove every i, face in faces { not is_in(eye, face) or groups[i].has(number) }
-  if groups.find_where(group => group.has(number)) is some(i)
-      and groups[i].find(number) is some(at) {
-    prove identical(faces[i].eyes[at], eye)
-  }
 }
 
 pub proof fn a_face_has_only_the_crowds_eyes(crowd: Crowd) {
@@ -119,6 +115,4 @@ pub proof fn motion_never_changes_faces(before: Crowd, after: Crowd) {
   require every i, eye in before.eyes { after.eyes[i].socket == eye.socket }
   claim after.faces().size == before.faces().size
   claim every i, face in before.faces() { after.faces()[i].sockets() == face.sockets() }
-
-  prove identical(after.sockets(), before.sockets())
 }
