@@ -30,6 +30,9 @@
   margin: 0;
   padding: 0.25rem 0 0;
   list-style: none;
+
+  /* With a layer of their own, the cards aren't painted again in each of the tank's frames. */
+  will-change: transform;
 }
 
 .cards li {
