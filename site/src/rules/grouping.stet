@@ -124,6 +124,9 @@ fn distance_squared(a: Socket, b: Socket) -> Int {
   across * across + down * down
 }
 
+// The rest of this file says what the rule is, for the claims above. It's kept apart from the code
+// that follows the rule, so that one slip can't change both.
+
 // Whether each of `count` eyes is in exactly one face, and both eyes and faces are oldest first.
 pub spec fn is_partition(faces: [List<Int>], count: Int) -> Bool {
   (every face in faces { is_some_of(face, count) })
