@@ -24,6 +24,7 @@ pub var is_slow = false
 var hand = Hand.nobody
 
 pub live faces = @toy.crowd.faces()
+pub live pupil_size = @toy.crowd.pupil_size
 
 pub live is_dragging = @hand is :pointer(press) and press.is_drag
 

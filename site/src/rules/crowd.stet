@@ -1,8 +1,9 @@
-// All the eyes that are stuck on a figure.
+// All the eyes that are stuck on a figure, and the size of their pupils.
 import json { Json }
 import ./body { Body }
 import ./eye { Coordinate, Eye, Radius, Socket, smallest_radius }
 import ./grouping { group_into_faces, is_some_of }
+import ./place { PupilSize }
 import ./plane { Vector }
 
 part proofs/crowd
@@ -10,7 +11,7 @@ part proofs/crowd
 pub const most_eyes = 30
 
 // No eye lies over another, where it would hide a pupil or seem to hold two.
-pub type Crowd { pub readonly eyes: List<Eye> }
+pub type Crowd { pub readonly eyes: List<Eye>, pub readonly pupil_size: PupilSize = :usual }
   claim @eyes.size <= most_eyes
   // allow(slow-guard): A crowd has no more than 30 eyes.
   claim every later in 0..@eyes.size {
@@ -31,8 +32,8 @@ fn are_apart(a: Socket, b: Socket) -> Bool {
 }
 
 // Any socket that there's no room for is left out.
-pub fn Crowd.new(sockets: [Socket] = []) -> Crowd {
-  var crowd = Crowd { eyes: [] }
+pub fn Crowd.new(sockets: [Socket] = [], pupil_size: PupilSize = :usual) -> Crowd {
+  var crowd = Crowd { eyes: [], pupil_size }
   for socket in sockets { _ = crowd.stick(socket) }
   crowd
 }
@@ -52,7 +53,7 @@ fn Crowd.face_of(self, numbers: [Int]) -> Face {
   proved require is_some_of(numbers, @eyes.size)
   claim identical(result.eyes, numbers.map(number => @eyes[number]))
 
-  Crowd { eyes: numbers.map(number => @eyes[number]) }
+  Crowd { ..self, eyes: numbers.map(number => @eyes[number]) }
 }
 
 pub fn Crowd.is_full(self) -> Bool { @eyes.size == most_eyes }
@@ -101,6 +102,12 @@ pub fn Crowd.peel(edit self, index: Int) {
   _ = @eyes.remove(index)
 }
 
+pub fn Crowd.resize_pupils(edit self, size: PupilSize) {
+  before = copy @pupil_size
+  for edit eye in @eyes { eye.pupil.place = eye.pupil.place.resized(before, size) }
+  @pupil_size = size
+}
+
 // Moves every pupil on by a moment, and adds their hits to `clacks`.
 pub fn Crowd.advance(edit self, seconds: F64, before: Body, after: Body, edit clacks: List<Clack>) {
   // However the body moves, no eye comes off, slips or changes size.
@@ -108,7 +115,7 @@ pub fn Crowd.advance(edit self, seconds: F64, before: Body, after: Body, edit cl
   claim every i in 0..@eyes.size { @eyes[i].socket == old @eyes[i].socket }
 
   for edit eye in @eyes {
-    speed = eye.advance(seconds, before, after)
+    speed = eye.advance(@pupil_size, seconds, before, after)
     if speed > 0.0 { clacks.push(Clack { speed, radius: eye.socket.radius }) }
   }
 }

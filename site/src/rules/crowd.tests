@@ -35,3 +35,13 @@ test "a saved crowd is refused if its eyes overlap" {
   expect json.try_decode<Crowd>(saved) is not none
   expect json.try_decode<Crowd>(saved.replace("100", "50")) is none
 }
+
+test "resizing the pupils moves no eye, and every face has the new size" (
+  sockets: List<Socket>,
+  size: PupilSize,
+) {
+  var crowd = Crowd(sockets)
+  crowd.resize_pupils(size)
+  expect crowd.sockets() == Crowd(sockets).sockets()
+  expect crowd.pupil_size == size and crowd.faces().all(face => face.pupil_size == size)
+}

@@ -6,7 +6,7 @@
 import json { Json }
 import math { tau }
 import ./body { Body, gravity }
-import ./place { Place, play, pupil_radius }
+import ./place { Place, PupilSize, play }
 import ./plane { Vector, limited, turned, vector }
 
 pub const smallest_radius = 10
@@ -59,24 +59,24 @@ fn Socket.bounciness(self) -> F64 { 0.6 + F64((@x * 7 + @y * 13).floor_mod(17)) 
 
 // Moves the pupil on by a moment, in which the body went from `before` to `after`. Returns how hard
 // the pupil hit the rim, as a speed, which is 0 if it didn't.
-pub fn Eye.advance(edit self, seconds: F64, before: Body, after: Body) -> F64 {
+pub fn Eye.advance(edit self, size: PupilSize, seconds: F64, before: Body, after: Body) -> F64 {
   claim @socket == old @socket
 
-  point = @pupil_point(before)
+  point = @pupil_point(size, before)
   @pupil.slide(seconds, after.velocity_at(point), after.spin)
 
-  wanted =
-    (after.spot_at(point + @pupil.velocity * seconds) - @socket.middle()) / F64(@socket.radius)
+  offset = after.spot_at(point + @pupil.velocity * seconds) - @socket.middle()
+  wanted = offset / (F64(@socket.radius) * size.roam)
   @pupil.place = Place.nearest(wanted.x, wanted.y)
   if wanted.length() <= play { return 0.0 }
 
   outward = turned(wanted.normalize_or_zero(), after.angle)
   contact = after.point_at(@socket.middle()) + outward * F64(@socket.radius)
-  @pupil.hit_rim(@socket, outward, after.velocity_at(contact))
+  @pupil.hit_rim(size, @socket, outward, after.velocity_at(contact))
 }
 
-fn Eye.pupil_point(self, body: Body) -> Vector {
-  body.point_at(@socket.middle() + @pupil.place.vector() * F64(@socket.radius))
+fn Eye.pupil_point(self, size: PupilSize, body: Body) -> Vector {
+  body.point_at(@socket.middle() + @pupil.place.point(size) * F64(@socket.radius))
 }
 
 // The pupil falls, and is dragged a little by the backing that moves and turns behind it.
@@ -89,7 +89,13 @@ fn Pupil.slide(edit self, seconds: F64, backing_velocity: Vector, backing_spin: 
 }
 
 // The rim stops the pupil or throws it back, and its grip turns sliding into rolling.
-fn Pupil.hit_rim(edit self, socket: Socket, outward: Vector, rim_velocity: Vector) -> F64 {
+fn Pupil.hit_rim(
+  edit self,
+  size: PupilSize,
+  socket: Socket,
+  outward: Vector,
+  rim_velocity: Vector,
+) -> F64 {
   relative = @velocity - rim_velocity
   closing_speed = relative.dot(outward)
   if closing_speed <= 0.0 { return 0.0 }
@@ -100,7 +106,7 @@ fn Pupil.hit_rim(edit self, socket: Socket, outward: Vector, rim_velocity: Vecto
 
   // A rub on a disk's edge changes that edge's speed three times as much as its middle's.
   along = outward.perpendicular()
-  disk_radius = pupil_radius * F64(socket.radius)
+  disk_radius = size.radius * F64(socket.radius)
   skid = relative.dot(along) + @spin * disk_radius
   rub = (-skid / 3.0).clamp(-rim_friction * push, rim_friction * push)
   @velocity += along * rub

@@ -8,13 +8,13 @@ fn eye_at(x: Coordinate, radius: Radius = 40) -> Eye {
 
 // Carries the eye for some moments on a body that keeps its speed and its spin, and counts the
 // hits.
-fn carry(edit eye: Eye, take body: Body, moments: Int) -> Int {
+fn carry(edit eye: Eye, take body: Body, moments: Int, size: PupilSize = :usual) -> Int {
   var hits = 0
   for _ in 0..moments {
     before = copy body
     body.position += body.velocity * moment
     body.angle += body.spin * moment
-    if eye.advance(moment, before, body) > 0.0 { hits += 1 }
+    if eye.advance(size, moment, before, body) > 0.0 { hits += 1 }
   }
 
   hits
@@ -29,10 +29,20 @@ test "a pupil falls, bounces a few times and comes to rest at the bottom" {
 
 test "a pupil is left behind when its eye is jerked aside" {
   var eye = eye_at(0)
-  _ = carry(edit eye, Body { velocity: vector(600.0, 0.0) }, 12)
+  size = each(PupilSize.usual, PupilSize.beady)
+  _ = carry(edit eye, Body { velocity: vector(600.0, 0.0) }, 12, size)
 
   // The eye has gone 15 units, of its radius of 40.
-  expect eye.pupil.place.x.is_near(-0.375, 0.01)
+  expect eye.pupil.place.point(size).x.is_near(-0.375, 0.01)
+}
+
+test "a pupil meets the rim when its edge gets there" {
+  (size, room) = each((PupilSize.beady, 28.0), (PupilSize.usual, 19.2), (PupilSize.huge, 10.0))
+  var eye = eye_at(0), body = Body { velocity: vector(480.0, 0.0) }, moments = 1
+
+  // The eye goes one unit in each moment.
+  while carry(edit eye, body, 1, size) == 0 { moments += 1 }
+  expect F64(moments).is_near(room, 1.1)
 }
 
 test "on a spinning body, each pupil is flung outward from its own spot" {
@@ -51,10 +61,11 @@ test "on a figure that's upside down, the pupil sinks to the top of its eye" {
 test "a pupil that's let go on the rim rolls down it without slipping" {
   var eye = eye_at(0)
   eye.pupil.place = Place.nearest(-0.5, 1.0)
-  expect carry(edit eye, Body {}, 60) == 0
+  size = each(PupilSize.all)
+  expect carry(edit eye, Body {}, 60, size) == 0
   expect eye.pupil.velocity.x > 30.0
 
-  edge_speed = eye.pupil.spin * pupil_radius * 40.0
+  edge_speed = eye.pupil.spin * size.radius * 40.0
   expect edge_speed.is_near(eye.pupil.velocity.length(), 1.0)
   expect 0.1 < eye.pupil.roll < 1.0
 }

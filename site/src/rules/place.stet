@@ -1,17 +1,23 @@
-// Where a pupil is in its eye. The eye's middle is the origin, and its radius is 1.
+// How large a pupil is, and where in its eye. The eye's middle is the origin, and its radius is 1.
 import json { Json }
 import ./plane { Vector, vector }
 
-pub const pupil_radius = 0.52
+// `roam` is how many times as far as a Usual pupil this one can go. It's rounded down.
+pub table PupilSize | title: Str | radius: F64 | roam: F64 {
+  beady             | "Beady"    | 0.30        | 1.4583
+  usual             | "Usual"    | 0.52        | 1.0
+  huge              | "Huge"     | 0.75        | 0.5208
+}
 
-// How far the pupil's middle is from the eye's when the pupil lies against the rim. It's a hair
-// under 1 - pupil_radius, which leaves room for rounding.
+// How far a Usual pupil's middle is from the eye's when it lies against the rim. It's a hair under
+// 0.48, which leaves room for rounding.
 pub const play = 0.4799
 
-// The page draws a pupil at exactly these numbers, so no pupil is ever drawn over its rim.
+// Which way a pupil has gone and what share of the way to the rim, given as where a Usual one would
+// be. So a place means the same expression at every size, even to a version that has no sizes.
 pub type Place { pub readonly x: F64, pub readonly y: F64 }
   claim @x.abs() <= 1.0 and @y.abs() <= 1.0
-  claim @x * @x + @y * @y <= (1.0 - pupil_radius) * (1.0 - pupil_radius)
+  claim @x * @x + @y * @y <= (1.0 - 0.52) * (1.0 - 0.52)
 
 pub Place is Json
 
@@ -41,4 +47,11 @@ fn tamed(number: F64) -> F64 {
   if number.is_nan() { 0.0 } else { number.clamp(-far, far) }
 }
 
-pub fn Place.vector(self) -> Vector { vector(@x, @y) }
+// The middle of a pupil of this size. The page draws it at exactly these numbers.
+pub fn Place.point(self, size: PupilSize) -> Vector { vector(@x * size.roam, @y * size.roam) }
+
+// Where a pupil is once it has changed size. Its middle stays put, unless the rim pushes it in.
+pub fn Place.resized(self, from: PupilSize, to: PupilSize) -> Place {
+  point = @point(from)
+  Place.nearest(point.x / to.roam, point.y / to.roam)
+}

@@ -27,7 +27,7 @@ view Speech(bubble: Bubble) {
     <p>
       <strong>{sighting.reading.expression.title}</strong>
       " "
-      <Still eyes={sighting.face.eyes}/>
+      <Still face={sighting.face}/>
       <span>"{sighting.reading.strength}%"</span>
     </p>
   </div>

@@ -9,7 +9,7 @@ pub view Masthead() {
       <span class="googly">
         "G"
         <svg viewBox="-110 -54 220 112" aria-hidden="true">
-          <Eyes eyes={title_eyes(stage.toy.crowd.eyes)}/>
+          <Eyes eyes={title_eyes(stage.toy.crowd.eyes)} pupil_size={stage.pupil_size}/>
         </svg>
         "gly"
       </span>

@@ -1,4 +1,5 @@
 // Pictures of an expression: one that has been caught, and the pose to aim for.
+import ../rules/crowd { Face }
 import ../rules/expression { Expression }
 import ../rules/eye { Eye, Pupil, Socket }
 import ../rules/gaze { Gaze }
@@ -14,21 +15,25 @@ pub view Portrait(snapshot: Snapshot, margin: Int = 50, ...svg) {
   <svg class="snapshot" viewBox="{@frame.x} {@frame.y} {@frame.size} {@frame.size}" ...>
     <rect x={@frame.x} y={@frame.y} width={@frame.size} height={@frame.size} fill="#12587c"/>
     <Drawing parts={snapshot.figure.parts()}/>
-    <Eyes eyes={snapshot.eyes()} faded={snapshot.bystanders()}/>
+    <Eyes
+      eyes={snapshot.eyes()}
+      pupil_size={snapshot.face.pupil_size}
+      faded={snapshot.bystanders()}
+    />
   </svg>
 }
 
 // Just a face's eyes, upright. The box has room for their rims.
-pub view Still(eyes: [Eye]) {
-  Edges { left, right, top, bottom } = edges_of(eyes)
-  rim = (eyes.map(eye => eye.socket.radius).max() else 0) / 6 + 1
+pub view Still(face: Face) {
+  Edges { left, right, top, bottom } = edges_of(face.eyes)
+  rim = (face.eyes.map(eye => eye.socket.radius).max() else 0) / 6 + 1
 
   <svg
     class="still"
     viewBox="{left - rim} {top - rim} {right - left + 2 * rim} {bottom - top + 2 * rim}"
     aria-hidden="true"
   >
-    <Eyes eyes={eyes}/>
+    <Eyes eyes={face.eyes} pupil_size={face.pupil_size}/>
   </svg>
 }
 
@@ -53,7 +58,10 @@ fn frame_round(eyes: [Eye], margin: Int) -> Square {
 
 pub view Pose(expression: Expression) {
   <svg class="pose" viewBox="-130 -130 260 260" aria-hidden="true">
-    <Eyes eyes={[posed(-50, expression.left_gaze), posed(50, expression.right_gaze)]}/>
+    <Eyes
+      eyes={[posed(-50, expression.left_gaze), posed(50, expression.right_gaze)]}
+      pupil_size={:usual}
+    />
   </svg>
 }
 

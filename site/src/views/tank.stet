@@ -50,7 +50,7 @@ pub view Scene() {
       if stage.faces.size > 1 {
         for number, face in stage.faces key number { <Tie face={face} number={number}/> }
       }
-      <Eyes eyes={stage.toy.crowd.eyes}/>
+      <Eyes eyes={stage.toy.crowd.eyes} pupil_size={stage.pupil_size}/>
       if stage.is_free and @mouse is some(point) { <TapPreview spot={@body.spot_at(point)}/> }
     </g>
   </svg>

@@ -23,7 +23,9 @@ pub view EyeTools() {
       </small>
     </h2>
     <div class="sizer">
-      <svg viewBox="-135 -135 270 270" aria-hidden="true"><Eyes eyes={[@sample]}/></svg>
+      <svg viewBox="-135 -135 270 270" aria-hidden="true">
+        <Eyes eyes={[@sample]} pupil_size={stage.pupil_size}/>
+      </svg>
       <label>
         "Size of the next eye"
         <input
