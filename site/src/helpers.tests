@@ -81,6 +81,15 @@ pub fn pupils_in(tab: BrowserTab, picture: Str) -> List<(F64, F64)> {
   })
 }
 
+// Each pupil's radius, in the stage's units and to a tenth.
+pub fn pupil_radii_in(tab: BrowserTab, picture: Str) -> List<F64> {
+  sockets = sockets_in(tab, picture)
+  List.filled_by(sockets.size, i => {
+    share = numbers_in(tab, "{picture} .eye:nth-child({i + 1} of .eye) .pupil", "r")[0]
+    (share * sockets[i][2] * 10.0).round() / 10.0
+  })
+}
+
 // Clicks at a point of the stage.
 pub fn tap_at(tab: BrowserTab, x: F64, y: F64) {
   tab.point_at(stage(), x, y)

@@ -132,6 +132,25 @@ test "in any window that's on its side, the stage shows from the first eye tool 
   expect cut_off == Set()
 }
 
+test "in any window, the choice of pupils fits its panel, with room for a finger on each" {
+  set_time_limit(120s)
+  tab = open_on(has_touch: true)
+  var spoiled = List<(Int, Int)>()
+  for (width, height) in windows() + [(340, 700)] {
+    tab.resize(width, height)
+    tab.focus("Sound")
+    tab.focus("Huge")
+    row = tab.bounding_box(css(".pupil-choice"))
+    buttons = tab.bounding_boxes(css(".pupil-choice button"))
+    is_sound = is_within(row, window_of(width, height + 1))
+      and not tab.overflows_horizontally(css(".pupil-choice, .pupil-choice button, .tools"))
+      and buttons.count(it => is_within(it, row) and min(it.width, it.height) >= 40.0) == 3
+    if not is_sound { spoiled.push((width, height)) }
+  }
+
+  expect spoiled == []
+}
+
 test "Add an eye stays under the finger while the count of faces grows" {
   (width, height) = each((568, 320), (1366, 768))
   tab = open_on(has_touch: true)

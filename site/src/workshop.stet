@@ -1,10 +1,11 @@
-// Choosing a figure, sticking eyes on it and peeling them off, with Undo.
+// Choosing a figure and its pupils, sticking eyes on it and peeling them off, with Undo.
 import extra/undo
 import ./rules/design { Design }
 import ./rules/drawing { Silhouette }
 import ./rules/eye { Radius }
 import ./rules/crowd { Crowd }
 import ./rules/figure { Figure }
+import ./rules/place { PupilSize }
 import ./rules/plane { Vector }
 import ./rules/sticking { Plan, Refusal, plan_anywhere, plan_tap }
 import ./rules/wardrobe { outfit_for }
@@ -58,6 +59,14 @@ pub fn peel_all() {
   if not stage.toy.crowd.eyes.is_empty() {
     change_to(Design { figure: stage.figure, crowd: Crowd() })
   }
+}
+
+pub fn choose_pupils(size: PupilSize) {
+  if size == stage.pupil_size { return }
+
+  var crowd = copy stage.toy.crowd
+  crowd.resize_pupils(size)
+  change_to(Design { figure: stage.figure, crowd })
 }
 
 pub fn choose(figure: Figure) {

@@ -105,7 +105,7 @@
   font-size: 1rem;
 }
 
-.app .controls button[aria-pressed="true"] {
+.app :is(.controls, .pupil-choice) button[aria-pressed="true"] {
   background: #bfeaf5;
   color: var(--ink);
 }

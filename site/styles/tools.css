@@ -82,6 +82,23 @@
   gap: 0.5rem;
 }
 
+.pupil-choice {
+  display: flex;
+  align-items: center;
+  gap: 0.25rem;
+  font-size: 0.875rem;
+}
+
+.pupil-choice span {
+  margin-inline-end: 0.125rem;
+}
+
+.pupil-choice button {
+  flex: auto;
+  padding-inline: 0.125rem;
+  font-size: inherit;
+}
+
 .eye-buttons {
   display: flex;
   flex-wrap: wrap;

@@ -2,7 +2,7 @@
 import icons { Icon }
 import ../rules/eye { Eye, Pupil, Socket, largest_radius, smallest_radius }
 import ../rules/crowd { most_eyes }
-import ../rules/place { Place }
+import ../rules/place { Place, PupilSize }
 import ../stage
 import ../workshop
 import ./picture { Eyes }
@@ -37,6 +37,7 @@ pub view EyeTools() {
         />
       </label>
     </div>
+    <PupilChoice/>
     <div class="eye-buttons">
       <button on.click={workshop.add_eye()}><Icon name={icons.plus}/>"Add an eye"</button>
       <button disabled={@used == 0} on.click={workshop.peel_all()}>"Peel all off"</button>
@@ -45,4 +46,15 @@ pub view EyeTools() {
       </button>
     </div>
   </section>
+}
+
+view PupilChoice() {
+  <div class="pupil-choice" role="group" aria-labelledby="pupils">
+    <span id="pupils">"Pupils"</span>
+    for size in PupilSize.all {
+      <button aria-pressed={stage.pupil_size == size} on.click={workshop.choose_pupils(size)}>
+        {size.title}
+      </button>
+    }
+  </div>
 }
