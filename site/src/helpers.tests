@@ -81,6 +81,11 @@ pub fn pupils_in(tab: BrowserTab, picture: Str) -> List<(F64, F64)> {
   })
 }
 
+// The size of pupil that the choice shows as set.
+pub fn chosen_in(tab: BrowserTab) -> Text {
+  tab.texts(css(`.pupil-choice [aria-pressed="true"]`)).join(" and ")
+}
+
 // Each pupil's radius, in the stage's units and to a tenth.
 pub fn pupil_radii_in(tab: BrowserTab, picture: Str) -> List<F64> {
   sockets = sockets_in(tab, picture)
@@ -120,6 +125,13 @@ pub fn draw(tab: BrowserTab, points: [(F64, F64)]) {
   }
 
   tab.pointer_up()
+}
+
+// Opens the pad, works on it, and hangs the drawing up.
+pub fn hang_after(tab: BrowserTab, work: fn()) {
+  tab.click("Draw your own")
+  work()
+  tab.click("Hang it up")
 }
 
 pub const box = [(-100.0, -70.0), (100.0, -70.0), (100.0, 70.0), (-100.0, 70.0), (-100.0, -60.0)]

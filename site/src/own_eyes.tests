@@ -2,7 +2,7 @@
 import json
 import random
 import test_tabs { BrowserTab, css, open_blank_tab, open_tab, wait }
-import ./helpers { Silence, box, draw, sockets_in, stage, stick }
+import ./helpers { Silence, box, chosen_in, draw, hang_after, sockets_in, stage, stick }
 import ./speaker { Speaker }
 
 with test_tabs, Speaker = Silence {}
@@ -20,13 +20,6 @@ fn add_eyes(tab: BrowserTab, count: Int) -> List<List<F64>> {
   for _ in 0..count { tab.click("Add an eye") }
   expect eyes_in(tab).size == count
   eyes_in(tab)
-}
-
-// Opens the pad, works on it, and hangs the drawing up.
-fn hang_after(tab: BrowserTab, work: fn()) {
-  tab.click("Draw your own")
-  work()
-  tab.click("Hang it up")
 }
 
 // These make the box hang half as large.
@@ -164,13 +157,16 @@ test "eyes that no longer fit a doodle are shrunk or come off, until Undo" {
   expect tab.has_text(css(".hint"), "Drag to shake.")
 }
 
-// What the player expects: the figure that's hanging, and the eyes last seen on each.
-data Memory { hanging: Text, eyes: Map<Text, List<List<F64>>> }
+// What the player expects: the figure that's hanging, and the eyes last seen on each, and the size
+// of pupil last chosen for it.
+data Memory { hanging: Text, eyes: Map<Text, List<List<F64>>>, sizes: Map<Text, Text> = Map() }
 
 // The name that the hanging figure's eyes are remembered under.
 fn Memory.owner(self) -> Text { Sketch.from_name(@hanging)?.doodle else @hanging }
 
 fn Memory.eyes_now(self) -> List<List<F64>> { @eyes.get(@owner()) else [] }
+
+fn Memory.size_now(self) -> Text { @sizes.get(@owner()) else "Usual" }
 
 // The box with a nose is the box changed, at the same size. The flag is another doodle.
 table Sketch | doodle: Str | strokes: List<List<(Int, Int)>> {
@@ -181,7 +177,15 @@ table Sketch | doodle: Str | strokes: List<List<(Int, Int)>> {
 
 const corners: List<(Int, Int)> = [(-100, -70), (100, -70), (100, 70), (-100, 70), (-100, -60)]
 
-type Step = pick(Text) | hang(Sketch) | add_eye | peel_all | undo | reload | switch_tabs
+type Step =
+  | pick(Text)
+  | hang(Sketch)
+  | choose(Text)
+  | add_eye
+  | peel_all
+  | undo
+  | reload
+  | switch_tabs
 
 fn hang_sketch(tab: BrowserTab, sketch: Sketch) {
   strokes = sketch.strokes.map(points => json.fill(`{"crayon":"red","points":?}`, points))
@@ -194,14 +198,14 @@ test "whatever is done, in either of two tabs, a figure comes back with the eyes
   steps: List<Step> = [
     :pick("Barreleye"), :pick("Toast"), :pick("Teapot"), :hang(:plain_box), :hang(:with_nose),
     :hang(:flag), :add_eye, :add_eye, :add_eye, :peel_all, :undo, :undo, :undo, :reload,
-    :switch_tabs,
+    :switch_tabs, :choose("Beady"), :choose("Usual"), :choose("Huge"),
   ]
 
   tabs = [open_tab("/"), open_tab("/")]
   var memory = Memory { hanging: "Barreleye", eyes: Map() }, earlier = List<Memory>()
   memory.eyes["Barreleye"] = first_eyes
   var dice = random.new(each(1, 2, 3)), at = 0, last_to_change = 0
-  for _ in 0..90 {
+  for _ in 0..110 {
     (tab, before) = (tabs[at], copy memory)
     match steps[dice.below(steps.size)] {
       :pick(creature) => {
@@ -212,6 +216,11 @@ test "whatever is done, in either of two tabs, a figure comes back with the eyes
         hang_sketch(tab, sketch)
         memory.hanging = sketch.name
         memory.eyes.retain((name, _) => name == sketch.doodle or not (name is "box" | "flag"))
+        memory.sizes.retain((name, _) => name == sketch.doodle or not (name is "box" | "flag"))
+      }
+      :choose(size) => {
+        tab.click(size)
+        if size != memory.size_now() { memory.sizes[memory.owner()] = size }
       }
       :add_eye => {
         tab.click("Add an eye")
@@ -224,7 +233,7 @@ test "whatever is done, in either of two tabs, a figure comes back with the eyes
       :undo => if at == last_to_change and earlier.pop() is some(version) {
         tab.click("Undo")
         memory = version
-        expect eyes_in(tab) == memory.eyes_now()
+        expect eyes_in(tab) == memory.eyes_now() and chosen_in(tab) == memory.size_now()
         continue
       }
       :reload => {
@@ -240,7 +249,9 @@ test "whatever is done, in either of two tabs, a figure comes back with the eyes
       last_to_change = at
     }
 
-    for it in tabs { expect eyes_in(it) == memory.eyes_now() }
+    for it in tabs {
+      expect eyes_in(it) == memory.eyes_now() and chosen_in(it) == memory.size_now()
+    }
   }
 }
 
@@ -248,12 +259,13 @@ test "a tab that has missed another's work leaves the other figures' eyes alone"
   (tab, elsewhere) = (open_tab("/"), open_tab("/", browser: "another"))
   tab.click("Add an eye")
   elsewhere.click("Octopus")
+  elsewhere.click("Huge")
   on_octopus = add_eyes(elsewhere, 4)
   tab.store(:local, "design", elsewhere.stored(:local, "design"), is_heard: false)
 
-  tab.click(each("Add an eye", "Peel all off", "Undo", "Toast", "Octopus"))
+  tab.click(each("Add an eye", "Peel all off", "Undo", "Toast", "Octopus", "Beady"))
   tab.reload()
-  expect eyes_on(tab, "Octopus") == on_octopus
+  expect eyes_on(tab, "Octopus") == on_octopus and chosen_in(tab) == "Huge"
 }
 
 test "with no room to save, each figure still keeps its eyes for this visit" {

@@ -1,17 +1,13 @@
 // Beady pupils and huge ones.
 import test_tabs { BrowserTab, css, open_tab, wait }
 import ./helpers {
-  Silence, open_posed, percent_in, pose_of, pupil_radii_in, pupils_in, sockets_in, stage, stick,
+  Silence, box, chosen_in, draw, hang_after, open_posed, percent_in, pose_of, pupil_radii_in,
+  pupils_in, sockets_in, stage, stick,
 }
 import ./rules/poses { toast_of, two_moods }
 import ./speaker { Speaker }
 
 with test_tabs, Speaker = Silence {}
-
-// The size that the choice shows as set.
-fn chosen_in(tab: BrowserTab) -> Text {
-  tab.texts(css(`.pupil-choice [aria-pressed="true"]`)).join(" and ")
-}
 
 fn bare_toast() -> BrowserTab {
   tab = open_tab("/")
@@ -117,4 +113,48 @@ test "the pupils can be chosen from the keyboard" {
   tab.press("ctrl+z")
   expect chosen_in(tab) == "Beady"
   expect tab.name_of(css(".pupil-choice")) == "Pupils"
+}
+
+test "a figure keeps its own size, after a reload, in a second tab and while it's bare" {
+  tab = toast_with_pair()
+  tab.click("Beady")
+  tab.click("Teapot")
+  expect chosen_in(tab) == "Usual"
+  tab.click("Toast")
+  expect chosen_in(tab) == "Beady"
+
+  tab.reload()
+  for it in [tab, open_tab("/")] {
+    expect chosen_in(it) == "Beady" and pupil_radii_in(it, "#stage") == [12.0, 12.0]
+  }
+
+  tab.click("Peel all off")
+  tab.reload()
+  tab.click("Add an eye")
+  expect chosen_in(tab) == "Beady" and pupil_radii_in(tab, "#stage") == [12.0]
+}
+
+test "a changed doodle keeps its size, a new one is Usual, and Undo brings the old one back" {
+  tab = open_tab("/")
+  tab.click("Huge")
+  hang_after(tab, () => draw(tab, box))
+  expect chosen_in(tab) == "Usual"
+  eye_count = each(0, 2)
+  for _ in 0..eye_count { tab.click("Add an eye") }
+  tab.click("Beady")
+
+  hang_after(tab, () => draw(tab, [(0.0, 0.0), (0.0, 20.0)]))
+  beady = List.filled(eye_count, 12.0)
+  expect chosen_in(tab) == "Beady" and pupil_radii_in(tab, "#stage") == beady
+  paths = tab.count(css("#stage .drawing path"))
+
+  hang_after(tab, () => {
+    tab.click("Clear")
+    draw(tab, [(0.0, -90.0), (120.0, 80.0), (-120.0, 80.0), (-5.0, -80.0)])
+  })
+
+  expect chosen_in(tab) == "Usual"
+  tab.click("Undo")
+  expect chosen_in(tab) == "Beady" and pupil_radii_in(tab, "#stage") == beady
+  expect tab.count(css("#stage .drawing path")) == paths
 }

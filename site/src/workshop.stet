@@ -57,7 +57,7 @@ action explain(news: Notice) {
 
 pub fn peel_all() {
   if not stage.toy.crowd.eyes.is_empty() {
-    change_to(Design { figure: stage.figure, crowd: Crowd() })
+    change_to(Design { figure: stage.figure, crowd: Crowd(pupil_size: stage.pupil_size) })
   }
 }
 

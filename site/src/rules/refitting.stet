@@ -3,12 +3,13 @@ import ./doodle { Doodle, Zoom }
 import ./drawing { Silhouette }
 import ./eye { Coordinate, Eye, Socket, largest_radius, smallest_radius }
 import ./crowd { Crowd }
+import ./place { PupilSize }
 
 // The eyes that were on `before`, for `after`. Any that don't fit are left off.
 pub fn refitted(crowd: Crowd, before: Doodle, after: Doodle) -> Crowd {
   zoom = before.zoom_to(after)
   moved = crowd.eyes.filter_map(eye => zoomed(eye.socket, zoom))
-  put_back(moved, Silhouette.of(after.hung_parts()))
+  put_back(moved, Silhouette.of(after.hung_parts()), crowd.pupil_size)
 }
 
 // It's none for a spot that's out of any figure's reach.
@@ -23,7 +24,7 @@ fn zoomed(socket: Socket, zoom: Zoom) -> Socket? {
 }
 
 // Each eye in turn gets the room that the earlier ones have left.
-fn put_back(sockets: [Socket], silhouette: Silhouette) -> Crowd {
+fn put_back(sockets: [Socket], silhouette: Silhouette, pupil_size: PupilSize) -> Crowd {
   // No eye is made up, moved, enlarged or left in the water, and only an earlier one shrinks it.
   claim every i, eye in result.eyes {
     any wanted in sockets {
@@ -38,7 +39,7 @@ fn put_back(sockets: [Socket], silhouette: Silhouette) -> Crowd {
     not silhouette.covers(wanted.middle()) or is_taken(wanted, result)
   }
 
-  var crowd = Crowd()
+  var crowd = Crowd(pupil_size: pupil_size)
   for at, wanted in sockets {
     invariant every done in sockets[..at] {
       not silhouette.covers(done.middle()) or is_taken(done, crowd)
