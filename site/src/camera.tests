@@ -49,26 +49,38 @@ const hours = [
   ("Longing", 1.5, 10.5), ("Focus", 3.0, 9.0), ("Vacancy", 9.0, 3.0), ("Delirium", 12.0, 6.0),
 ]
 
-fn percent_from(pupil: (F64, F64), hour: F64) -> F64 {
+// `rim` is how far the pupil's middle can go.
+fn percent_from(pupil: (F64, F64), hour: F64, rim: F64) -> F64 {
   (angle, length) = ((hour * 30.0).to_radians(), if hour == 0.0 { 0.0 } else { 1.0 })
-  (pupil.0 / 0.48 - angle.sin() * length).hypot(pupil.1 / 0.48 + angle.cos() * length) * 100.0
+  (pupil.0 / rim - angle.sin() * length).hypot(pupil.1 / rim + angle.cos() * length) * 100.0
 }
 
-test "each card's strength is that of the pupils in its picture" {
+test "each card's strength is that of the pupils in its picture, whatever their size" {
   tab = open_tab("/")
+
+  // The last of these changes the size in the middle of each Shake.
+  (first, second) =
+    each(("Usual", "Usual"), ("Beady", "Beady"), ("Huge", "Huge"), ("Beady", "Huge"))
   for _ in 0..5 {
+    tab.click(first)
     tab.click("Shake")
-    wait(2s)
+    wait(1s)
+    tab.click(second)
+    wait(1s)
   }
 
   caught = album_of(tab)
   expect caught.size >= 7
   for (name, left_hour, right_hour) in hours {
     strength = caught.get(name) else continue
-    [left, right] = pupils_in(tab, ".cards .{name.lower_ascii()}") else panic("it has two eyes")
-    miss = max(percent_from(left, left_hour), percent_from(right, right_hour))
-    mirror_miss =
-      max(percent_from((-right.0, right.1), left_hour), percent_from((-left.0, left.1), right_hour))
+    card = ".cards .{name.lower_ascii()}"
+    [left, right] = pupils_in(tab, card) else panic("it has two eyes")
+    rim = 1.0 - numbers_in(tab, "{card} .eye:last-child .pupil", "r")[0]
+    miss = max(percent_from(left, left_hour, rim), percent_from(right, right_hour, rim))
+    mirror_miss = max(
+      percent_from((-right.0, right.1), left_hour, rim),
+      percent_from((-left.0, left.1), right_hour, rim),
+    )
     expect F64(strength).is_near(100.0 - min(miss, mirror_miss), 2.0)
   }
 }

@@ -1,10 +1,11 @@
 // Beady pupils and huge ones.
-import test_tabs { BrowserTab, css, open_tab, wait }
+import json
+import test_tabs { BrowserTab, becomes_true, css, open_blank_tab, open_tab, wait }
 import ./helpers {
-  Silence, box, chosen_in, draw, hang_after, open_posed, percent_in, pose_of, pupil_radii_in,
-  pupils_in, sockets_in, stage, stick,
+  Silence, album_of, box, chosen_in, draw, hang_after, numbers_in, open_posed, percent_in, pose_of,
+  pupil_radii_in, pupils_in, sockets_in, stage, stick,
 }
-import ./rules/poses { toast_of, two_moods }
+import ./rules/poses { pair_of, toast_of, two_moods }
 import ./speaker { Speaker }
 
 with test_tabs, Speaker = Silence {}
@@ -157,4 +158,99 @@ test "a changed doodle keeps its size, a new one is Usual, and Undo brings the o
   tab.click("Undo")
   expect chosen_in(tab) == "Beady" and pupil_radii_in(tab, "#stage") == beady
   expect tab.count(css("#stage .drawing path")) == paths
+}
+
+// Whether a picture has the pair with Beady pupils, whose middles are this far from their eyes'.
+fn shows_beady(tab: BrowserTab, picture: Str, offsets: [(F64, F64)]) -> Bool {
+  for i, (x, y) in pupils_in(tab, picture) {
+    if (x * 40.0 - offsets[i].0).hypot(y * 40.0 - offsets[i].1) > 0.1 { return false }
+  }
+
+  pupil_radii_in(tab, picture) == [12.0, 12.0]
+}
+
+test "bubbles, prints, cards and close-ups keep the size that was caught, and poses stay Usual" {
+  // The first two are on the rim, 28 out, at 7:30 and 4:30.
+  (despair, suspicion) = ([(-19.8, 19.8), (19.8, 19.8)], [(-25.2, 0.0), (-25.2, 0.0)])
+  first = open_posed(pair_of((-71, 71), (71, 71), :beady))
+  expect first.texts(css(".bubble, .mood, .latest .name")) == List.filled(3, "Despair 100%")
+  for picture in ["#stage", ".bubble", ".latest"] { expect shows_beady(first, picture, despair) }
+  album = first.stored(:local, "album") else panic("the album was saved")
+  first.close()
+
+  tab = open_posed(pair_of((-90, 0), (-90, 0), :beady), album)
+  expect tab.texts(css(".mood")) == ["Suspicion 90%"] and shows_beady(tab, "#stage", suspicion)
+
+  tab.click("Peel all off")
+  tab.click("Huge")
+  expect shows_beady(tab, ".latest", suspicion)
+  tab.reload()
+  expect chosen_in(tab) == "Huge" and album_of(tab).size == 2
+  for at, (name, strength, offsets) in [("Despair", 100, despair), ("Suspicion", 90, suspicion)] {
+    expect shows_beady(tab, ".cards .{name.lower_ascii()}", offsets)
+    tab.click("{name}, {strength}%")
+    expect shows_beady(tab, "#print", offsets)
+    tab.click("Save picture")
+    expect becomes_true(10s, () => tab.downloads().size == at + 1)
+    tab.click("Close")
+  }
+
+  // A pose's eyes are of size 44.
+  tab.click("Focus, not caught yet")
+  for pose in [".cards .focus", "dialog"] { expect pupil_radii_in(tab, pose) == [22.9, 22.9] }
+}
+
+test "choosing a size leaves a snapshot alone, even one that it ties with" {
+  bored = pair_of((0, 100), (0, 100), :beady)
+  before = json.encode([bored])
+  tab = open_posed(bored, album: before)
+  for size in ["Huge", "Usual", "Beady", "Undo"] {
+    tab.click(size)
+    wait(1s)
+    expect tab.stored(:local, "album") == before
+  }
+
+  expect shows_beady(tab, ".cards .boredom", [(0.0, 28.0), (0.0, 28.0)])
+}
+
+// Eyes as the version before sizes saved them, in a row, with each pupil this far to the right.
+fn old_eyes(offsets: [F64]) -> Text {
+  eyes = List.filled_by(offsets.size, i => {
+    json.fill(
+      `{"socket":{"x":?,"y":-40,"radius":30},"pupil":{"place":{"x":?,"y":0},"roll":0}}`,
+      i * 70 - 105,
+      offsets[i],
+    )
+  })
+
+  `{"eyes":[` + eyes.join(",") + "]}"
+}
+
+test "a toy and an album that were saved before there were sizes are Usual, and as they were" {
+  (face, crowd) = (old_eyes([0.4799, -0.432]), old_eyes([0.4799, -0.432, 0.2, 0.1]))
+  put_away = `"put_away":[{"figure":{"creature":"octopus"},"face":` + face + "}]"
+  album = `[{"figure":{"creature":"toast"},"face":` + face + `,"crowd":` + crowd + "}]"
+  tab = open_blank_tab()
+  tab.store(:local, "design", `{"figure":{"creature":"toast"},"face":` + crowd + ",{put_away}}")
+  tab.store(:local, "album", album)
+  tab.visit("/")
+  for (creature, eye_count) in [("Toast", 4), ("Octopus", 2), ("Teapot", 0)] {
+    tab.click(creature)
+    expect chosen_in(tab) == "Usual"
+    expect pupil_radii_in(tab, "#stage") == List.filled(eye_count, 15.6)
+  }
+
+  // The card is the same once a Huge Boredom has been saved beside it.
+  tab.click("Huge")
+  tab.click("Add an eye")
+  for _ in 0..2 {
+    expect album_of(tab).get("Focus") == 90
+    expect pupils_in(tab, ".cards .focus") == [(0.4799, 0.0), (-0.432, 0.0), (0.2, 0.0), (0.1, 0.0)]
+    expect pupil_radii_in(tab, ".cards .focus") == List.filled(4, 15.6)
+    expect numbers_in(tab, ".cards .focus svg", "viewBox") == [-185.0, -139.0, 230.0, 230.0]
+    wait(3s)
+    tab.reload()
+  }
+
+  expect pupil_radii_in(tab, ".cards .boredom") == [30.0]
 }

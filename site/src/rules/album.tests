@@ -1,7 +1,8 @@
 import json
 import ./design { Design }
 import ./eye { Eye }
-import ./poses { five_moods, snapshot_of, toast_of, two_moods }
+import ./place { PupilSize }
+import ./poses { five_moods, pair_of, snapshot_of, toast_of, two_moods }
 import ./snapshot { snapshots_of }
 
 fn listed(album: Album) -> List<Text> {
@@ -54,6 +55,23 @@ test "the version before crowds reads a new snapshot as its face alone" {
   expect json.decode<Design>(json.encode(snapshot)).crowd == snapshot.face
 }
 
+test "every size competes for the one card, which has the size of its winner" {
+  (older, newer) = (each(PupilSize.all), each(PupilSize.all))
+  look = each(89, 90, 91)
+  saved = snapshots_of(pair_of((90, 0), (90, 0), older))
+  [kept] = with_offer(saved, snapshots_of(pair_of((look, 0), (look, 0), newer)))
+    else panic("there's one Suspicion")
+  expect kept.face.pupil_size == (if look > 90 { newer } else { older })
+}
+
+test "a version that drops the size still gives a snapshot its name and strength" {
+  size = each(PupilSize.beady, PupilSize.huge)
+  text = json.encode(snapshots_of(pair_of((-71, 71), (71, 61), size)))
+  without = json.decode<List<Snapshot>>(text.replace(`"pupil_size"`, `"unknown"`))
+  expect without[0].face.pupil_size == :usual
+  expect listed(Album.of(without)) == ["Despair 90 Toast"]
+}
+
 test "a face with no expression isn't kept" {
   expect Album.of([snapshot_of([]), snapshot_of([(50, 0)])]).entries.size == 0
 }
@@ -68,6 +86,7 @@ type Damage =
   | unknown_creature
   | pupil_outside
   | eyes_overlap
+  | unknown_size
   | no_figure
   | null
   | number
@@ -81,6 +100,7 @@ fn spoiled(damage: Damage) -> Text {
     :unknown_creature => sound.replace(`"toast"`, `"kraken"`)
     :pupil_outside => sound.replace(`"place":{"x":0`, `"place":{"x":0.5`)
     :eyes_overlap => sound.replace(`"x":-200`, `"x":-299`)
+    :unknown_size => sound.replace(`"usual"`, `"vast"`)
     :no_figure => sound.replace(`"figure"`, `"fugire"`)
     :null => "null"
     :number => "7"

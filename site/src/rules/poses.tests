@@ -4,7 +4,7 @@ import ./design { Design }
 import ./eye { Eye, Pupil, Socket }
 import ./crowd { Crowd }
 import ./figure { Creature }
-import ./place { Place, play }
+import ./place { Place, PupilSize, play }
 import ./snapshot { Snapshot }
 
 // A look is in hundredths of the way to the rim.
@@ -19,8 +19,8 @@ pub fn row_of(looks: [(Int, Int)]) -> List<Eye> {
 }
 
 // Only physics can move a crowd's pupils, so this goes through the saved form.
-pub fn design_of(eyes: List<Eye>, creature: Creature = :toast) -> Design {
-  crowd = json.decode<Crowd>("\{\"eyes\":{json.encode(eyes)}}")
+pub fn design_of(eyes: List<Eye>, creature: Creature = :toast, size: PupilSize = :usual) -> Design {
+  crowd = json.decode<Crowd>(json.fill(`{"eyes":?,"pupil_size":?}`, eyes, size.name))
   Design { figure: :creature(creature), crowd }
 }
 
@@ -40,6 +40,16 @@ pub fn toast_of(looks: [(Int, Int)]) -> Design {
   design_of(List.filled_by(looks.size, i => {
     eye_in(Socket { x: spots[i].0, y: spots[i].1, radius: 30 }, looks[i])
   }))
+}
+
+// Toast, with two eyes of size 40.
+pub fn pair_of(left: (Int, Int), right: (Int, Int), size: PupilSize) -> Design {
+  eyes: List<Eye> = [
+    eye_in(Socket { x: -50, y: -40, radius: 40 }, left),
+    eye_in(Socket { x: 50, y: -40, radius: 40 }, right),
+  ]
+
+  design_of(eyes, size: size)
 }
 
 // Despair 100% and Suspicion 90%.
