@@ -4,6 +4,7 @@ import random
 import test_tabs { BoundingBox, BrowserTab, css, open_blank_tab, wait }
 import ./helpers { Pose, Silence, pose_of, stage }
 import ./rules/doodle { most_points }
+import ./rules/plane { Vector, vector }
 import ./rules/poses { toast_of }
 import ./speaker { Speaker }
 
@@ -227,7 +228,7 @@ test "in any window, bubbles can be read even with the figure in a corner" {
   (x, y) = each((0.0, 0.0), (720.0, 0.0), (720.0, 200.0), (720.0, 720.0))
   tab = exasperated_at(x, y)
   var spoiled = List<(Int, Int)>()
-  for (width, height) in windows() + [(340, 700), (390, 844)] {
+  for (width, height) in windows() + [(340, 700), (390, 844), (1000, 320), (1264, 576)] {
     tab.resize(width, height)
     if not are_bubbles_readable(tab) { spoiled.push((width, height)) }
   }
@@ -235,10 +236,11 @@ test "in any window, bubbles can be read even with the figure in a corner" {
   expect tab.count(css(".bubble")) == 3 and spoiled == []
 }
 
-test "a bubble is near its face, and not on it, whatever the tank's shape" {
+test "in a narrow tank of any shape, a bubble is near its face, and not on it" {
   tab = exasperated_at(each(250.0, 400.0), 410.0)
-  for (width, height) in [(568, 320), (390, 844), (1088, 1080), (1366, 768), (1920, 600)] {
+  for (width, height) in [(568, 320), (390, 844), (1088, 1080), (1263, 768), (932, 430)] {
     tab.resize(width, height)
+    expect tab.bounding_box(css(".tank")).width < 600.0
     bubble = tab.bounding_boxes(css(".bubble"))[0]
     face = tab.bounding_boxes(css(".tie"))[0]
     unit = tab.bounding_box(stage()).width / 720.0
@@ -246,6 +248,65 @@ test "a bubble is near its face, and not on it, whatever the tank's shape" {
     expect -40.0 * unit < gap < 70.0 * unit
     expect bubble.x < face.x + face.width / 2.0 < bubble.x + bubble.width
   }
+}
+
+fn middle_of(box: BoundingBox) -> Vector {
+  vector(box.x + box.width / 2.0, box.y + box.height / 2.0)
+}
+
+// The way from one box's middle to another's.
+fn way(from: BoundingBox, to: BoundingBox) -> Vector { middle_of(to) - middle_of(from) }
+
+test "in a tank that's 600 wide or more, bubbles are at its sides, with tails toward their faces" {
+  set_time_limit(120s)
+  (x, y) = each((360.0, 410.0), (100.0, 200.0), (620.0, 600.0))
+  tab = exasperated_at(x, y)
+  for (width, height) in [(1264, 768), (1366, 768), (1920, 640), (1300, 1200), (650, 900)] {
+    tab.resize(width, height)
+    tank = tab.bounding_box(css(".tank"))
+    (tails, faces) = (tab.bounding_boxes(css(".tail")), tab.bounding_boxes(css(".tie")))
+    expect tank.width >= 600.0 and are_bubbles_readable(tab)
+
+    // The three are equally strong, so the bubbles are in their faces' order.
+    for i, bubble in tab.bounding_boxes(css(".bubble")) {
+      expect min(bubble.x - tank.x, tank.x + tank.width - bubble.x - bubble.width) <= 8.0
+      (to_tail, to_face) = (way(bubble, tails[i]), way(bubble, faces[i]))
+      expect to_tail.x * to_face.x.sign() > bubble.width / 3.0
+      expect to_face.y.abs() < 10.0 or to_tail.y * to_face.y > 0.0
+    }
+  }
+}
+
+fn is_a_pupil_hidden(tab: BrowserTab) -> Bool {
+  bubbles = tab.bounding_boxes(css(".bubble"))
+  tab.bounding_boxes(css("#stage .pupil")).any(pupil => {
+    middle = middle_of(pupil)
+    point = BoundingBox { x: middle.x, y: middle.y, width: 0.0, height: 0.0 }
+    bubbles.any(bubble => is_within(point, bubble))
+  })
+}
+
+test "on a laptop, bubbles hide a pupil in no more than 15 of 60 looks at eight shaken eyes" {
+  set_time_limit(180s)
+  tab = open_on(has_touch: false)
+  tab.resize(1366, 768)
+  tab.set_reduced_motion(true)
+  tab.click("Toast")
+  tab.type("Size of the next eye", "30")
+  for _ in 0..8 { tab.click("Add an eye") }
+
+  tab.set_frame_rate(60)
+  var with_bubbles = 0, hidden = 0
+  for look in 0..60 {
+    if look % 12 == 0 { tab.click("Shake") }
+    wait(200ms)
+    if tab.count(css(".bubble")) == 0 { continue }
+    with_bubbles += 1
+    expect are_bubbles_readable(tab)
+    if is_a_pupil_hidden(tab) { hidden += 1 }
+  }
+
+  expect with_bubbles >= 50 and hidden <= 15
 }
 
 // Where the figure is, and what the page says, after a drag or a tap from a point of the stage.

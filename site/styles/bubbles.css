@@ -48,8 +48,7 @@
   --wanted-left: calc(var(--tip-x) + 1.5em - var(--width));
 }
 
-.bubble::before {
-  content: "";
+.bubble .tail {
   position: absolute;
   bottom: 0;
   left: clamp(0.75em, var(--tip-x) - var(--left) - 0.5em, 100% - 1.75em);
@@ -59,7 +58,7 @@
   clip-path: polygon(0 0, 100% 0, 50% 100%);
 }
 
-.bubble.below::before {
+.bubble.below .tail {
   top: 0;
   rotate: 180deg;
 }
@@ -91,4 +90,49 @@
 .bubble .still {
   width: 100%;
   height: 100%;
+}
+
+/* In a wide tank a bubble is out at one side. Each side's lanes begin below its corner if there's
+   room, and they can't meet the other side's. */
+@container (width >= 600px) {
+  .bubbles .bubble {
+    --width: calc(8.75em + var(--tail));
+    --height: min(100cqmin / var(--lanes) - 1px, 4em);
+    --tail: 1em;
+    --corner: var(--print-height);
+    --lanes-top: min(var(--corner), 100cqmin - var(--lanes) * (var(--height) + 1px));
+    --lane-height: calc((100cqmin - var(--lanes-top)) / var(--lanes));
+    --lane-top: calc(var(--lanes-top) + var(--lane) * var(--lane-height));
+    --face-y: calc(var(--middle-y) * 100cqmin);
+    --wanted-top: calc(var(--face-y) - var(--height) / 2);
+    --wanted-left: 100cqw;
+    --root: calc(var(--tail) + 0.5em);
+
+    /* The way from the tail's root to the face. Steeper than 45 degrees, the bubble would hide it. */
+    --down: calc(var(--face-y) - var(--top) - var(--height) / 2);
+    --least-across: max(var(--down), -1 * var(--down));
+    --across: min(var(--tip-x) - var(--left) - var(--root), -1 * var(--least-across));
+
+    padding: 0 0 0 var(--tail);
+  }
+
+  .bubbles .bubble.goes-left {
+    --corner: var(--sound-corner);
+    --wanted-left: 0px;
+    --root: calc(var(--width) - var(--tail) - 0.5em);
+    --across: max(var(--tip-x) - var(--left) - var(--root), var(--least-across));
+
+    padding: 0 var(--tail) 0 0;
+  }
+
+  /* The tail turns about its root, which is half an em inside the bubble, and only its tip shows. */
+  .bubbles .bubble .tail {
+    z-index: -1;
+    inset: calc(50% - 1em) auto auto calc(var(--root) - 0.5em);
+    width: 2em;
+    height: 2em;
+    clip-path: polygon(0 0, 100% 50%, 0 100%);
+    transform-origin: 0.5em 50%;
+    rotate: atan2(var(--down), var(--across));
+  }
 }

@@ -46,6 +46,23 @@ test "a bubble reaches for its face, wherever the figure has swung and turned to
   expect suspicion.lane == 0 and not suspicion.is_below and suspicion.leans_left
 }
 
+test "in a wide tank a bubble goes to its face's side, unless the face has swung out there" {
+  // The faces' middles are 65 to the left and the right of the figure's.
+  (x, sides) = each(
+    (360.0, [true, false]),
+    (275.0, [true, false]),
+    (274.0, [false, false]),
+    (100.0, [false, false]),
+    (446.0, [true, true]),
+    (620.0, [true, true]),
+  )
+
+  var chatter = Chatter()
+  _ = chatter.hear(seen(two_moods), Body { position: vector(x, 410.0) })
+  expect chatter.bubbles.map(bubble => bubble.perch.goes_left) == sides
+  expect chatter.bubbles.map(bubble => bubble.perch.middle_y) == [330.0, 450.0]
+}
+
 test "wherever the figure is, three faces get three lanes" (x: i16, y: i16, angle: i8) {
   var chatter = Chatter()
   _ = chatter.hear(seen(five_moods), Body { position: vector(F64(x), F64(y)), angle: F64(angle) })

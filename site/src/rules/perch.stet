@@ -1,5 +1,6 @@
 // Where a speech bubble goes. The stage is cut into level lanes, and each bubble has one to itself,
-// so they stay off each other at any size of window. The style sheet fits a bubble into its lane.
+// so they stay off each other at any size of window. The style sheet fits a bubble into its lane,
+// next to its face in a narrow tank, and out at one side in a wide one.
 import ./body { Body, stage_size }
 import ./crowd { Face }
 import ./plane { Vector, vector }
@@ -7,10 +8,21 @@ import ./plane { Vector, vector }
 pub const lane_count = 4
 const lane_height = stage_size / F64(lane_count)
 
+// A bubble at the side of a wide tank reaches no further than this onto the stage.
+const side_width = 210.0
+
 pub type Lane = Int where 0 <= it < lane_count
 
 // `tip` is the point of the stage that the tail reaches for, just above the face or just below it.
-pub data Perch { lane: Lane, tip: Vector, is_below: Bool, leans_left: Bool }
+// In a wide tank the bubble goes to one side, and its tail points at the face's middle.
+pub data Perch {
+  lane: Lane,
+  tip: Vector,
+  is_below: Bool,
+  leans_left: Bool,
+  middle_y: F64,
+  goes_left: Bool,
+}
 
 // The nearest place to the face that's in a free lane. It leans away from the figure's middle.
 pub fn perch_near(face: Face, body: Body, taken: [Lane]) -> Perch? {
@@ -18,16 +30,20 @@ pub fn perch_near(face: Face, body: Body, taken: [Lane]) -> Perch? {
   claim if not face.eyes.is_empty() and taken.size < lane_count { result is not none }
 
   discs = face.eyes.map(eye => (body.point_at(eye.socket.middle()), F64(eye.socket.radius)))
-  x = discs.sum(((middle, _)) => middle.x) / F64(discs.size)
-  top = try discs.map(((middle, radius)) => middle.y - radius).min()
-  bottom = try discs.map(((middle, radius)) => middle.y + radius).max()
+  x = discs.sum(((point, _)) => point.x) / F64(discs.size)
+  top = try discs.map(((point, radius)) => point.y - radius).min()
+  bottom = try discs.map(((point, radius)) => point.y + radius).max()
 
+  middle_y = (top + bottom) / 2.0
   leans_left = x < body.position.x
+
+  // A face that has swung out to one side would be under a bubble there, so it gets the other.
+  goes_left = x > stage_size - side_width or (leans_left and x >= side_width)
   var best: Perch? = none
   for lane in 0..lane_count {
     if taken.has(lane) { continue }
-    above = Perch { lane, tip: vector(x, top), is_below: false, leans_left }
-    below = Perch { lane, tip: vector(x, bottom), is_below: true, leans_left }
+    above = Perch { lane, tip: vector(x, top), is_below: false, leans_left, middle_y, goes_left }
+    below = Perch { ..above, tip: vector(x, bottom), is_below: true }
     best = better_of(better_of(best, above), below)
   }
 

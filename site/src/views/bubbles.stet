@@ -19,11 +19,14 @@ view Speech(bubble: Bubble) {
     class="bubble"
     class.below={perch.is_below}
     class.leans-left={perch.leans_left}
+    class.goes-left={perch.goes_left}
     style.--lane={perch.lane}
     style.--x={perch.tip.x / stage_size}
     style.--y={perch.tip.y / stage_size}
+    style.--middle-y={perch.middle_y / stage_size}
     style.--hue={hue_of(sighting.number)}
   >
+    <div class="tail"></div>
     <p>
       <strong>{sighting.reading.expression.title}</strong>
       " "
