@@ -169,6 +169,14 @@ fn are_bubbles_readable(tab: BrowserTab) -> Bool {
   (tank, bubbles) = (tab.bounding_box(css(".tank")), tab.bounding_boxes(css(".bubble")))
   others = tab.bounding_boxes(css(".tank button, .latest .photo, .latest .news, .mood"))
   contents = tab.bounding_boxes(css(".bubble p > *"))
+  (bodies, names) =
+    (tab.bounding_boxes(css(".bubble p")), tab.bounding_boxes(css(".bubble strong")))
+
+  // The border takes two of these pixels.
+  for i, name in names {
+    if name.y - bodies[i].y < 5.0 { return false }
+  }
+
   bubbles.all(bubble => {
     is_within(bubble, tank)
       and bubbles.count(it => it.overlaps(bubble)) == 1

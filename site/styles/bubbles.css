@@ -12,7 +12,7 @@
 .bubble {
   --lane-height: calc(100cqmin / var(--lanes));
   --width: 8.75em;
-  --height: min(var(--lane-height) - 1px, 4.5em);
+  --height: min(var(--lane-height) - 1px, 4.875em);
   --tail: 0.5em;
   --tip-x: calc(50cqw + (var(--x) - 0.5) * 100cqmin);
   --tip-y: calc(var(--y) * 100cqmin);
@@ -70,7 +70,7 @@
   column-gap: 0.25em;
   height: 100%;
   margin: 0;
-  padding: 0 0.5em 0.125em;
+  padding: 0.3125em 0.5em 0.125em;
   border: 2px solid;
   border-radius: 0.875em;
   background: #fffaf0;
@@ -97,7 +97,7 @@
 @container (width >= 600px) {
   .bubbles .bubble {
     --width: calc(8.75em + var(--tail));
-    --height: min(100cqmin / var(--lanes) - 1px, 4em);
+    --height: min(100cqmin / var(--lanes) - 1px, 4.375em);
     --tail: 1em;
     --corner: var(--print-height);
     --lanes-top: min(var(--corner), 100cqmin - var(--lanes) * (var(--height) + 1px));
