@@ -33,6 +33,8 @@ fn are_apart(a: Socket, b: Socket) -> Bool {
 
 // Any socket that there's no room for is left out.
 pub fn Crowd.new(sockets: [Socket] = [], pupil_size: PupilSize = :usual) -> Crowd {
+  claim result.pupil_size == pupil_size
+
   var crowd = Crowd { eyes: [], pupil_size }
   for socket in sockets { _ = crowd.stick(socket) }
   crowd
@@ -43,6 +45,7 @@ pub fn Crowd.faces(self) -> List<Face> {
   spec groups = group_into_faces(@sockets())
   claim result.size == groups.size
   claim every i, face in result { identical(face.eyes, groups[i].map(number => @eyes[number])) }
+  claim every face in result { face.pupil_size == @pupil_size }
 
   group_into_faces(@sockets()).map(numbers => @face_of(numbers))
 }
@@ -52,6 +55,7 @@ fn Crowd.sockets(self) -> List<Socket> { @eyes.map(eye => eye.socket) }
 fn Crowd.face_of(self, numbers: [Int]) -> Face {
   proved require is_some_of(numbers, @eyes.size)
   claim identical(result.eyes, numbers.map(number => @eyes[number]))
+  claim result.pupil_size == @pupil_size
 
   Crowd { ..self, eyes: numbers.map(number => @eyes[number]) }
 }
@@ -87,6 +91,7 @@ pub fn Crowd.stick(edit self, socket: Socket) -> Bool {
   claim result == (not old @is_full() and old @has_room_for(socket))
   claim if result { identical(@eyes, old @eyes + [Eye { socket }]) }
   claim if not result { identical(self, old self) }
+  claim @pupil_size == old @pupil_size
 
   if @is_full() or not @has_room_for(socket) { return false }
   @eyes.push(Eye { socket })
@@ -98,11 +103,19 @@ pub fn Crowd.eye_at(self, spot: Vector) -> Int? { @eyes.find_where(eye => eye.so
 pub fn Crowd.peel(edit self, index: Int) {
   require 0 <= index < @eyes.size
   claim identical(@eyes, old @eyes[..index] + old @eyes[index + 1..])
+  claim @pupil_size == old @pupil_size
 
   _ = @eyes.remove(index)
 }
 
 pub fn Crowd.resize_pupils(edit self, size: PupilSize) {
+  // Every pupil takes the new size, and no eye comes off, slips or changes size.
+  claim @pupil_size == size and @eyes.size == old @eyes.size
+  claim every i, eye in old @eyes {
+    @eyes[i].socket == eye.socket
+      and identical(@eyes[i].pupil.place, eye.pupil.place.resized(old @pupil_size, size))
+  }
+
   before = copy @pupil_size
   for edit eye in @eyes { eye.pupil.place = eye.pupil.place.resized(before, size) }
   @pupil_size = size
@@ -113,6 +126,7 @@ pub fn Crowd.advance(edit self, seconds: F64, before: Body, after: Body, edit cl
   // However the body moves, no eye comes off, slips or changes size.
   claim @eyes.size == old @eyes.size
   claim every i in 0..@eyes.size { @eyes[i].socket == old @eyes[i].socket }
+  claim @pupil_size == old @pupil_size
 
   for edit eye in @eyes {
     speed = eye.advance(@pupil_size, seconds, before, after)

@@ -1,5 +1,5 @@
 // Which way a pupil looks, in hundredths of the way from its eye's middle to the rim.
-import ./place { Place, play }
+import ./place { Place, PupilSize, play }
 
 pub type Percent = Int where -100 <= it <= 100
 pub data Gaze { x: Percent, y: Percent }
@@ -19,6 +19,27 @@ pub fn Gaze.of(place: Place) -> Gaze {
   claim is_nearest(result.x, place.x) and is_nearest(result.y, place.y)
 
   Gaze { x: percent_of_play(place.x), y: percent_of_play(place.y) }
+}
+
+// At every size, a gaze is how far the pupil is drawn along the way that it has room to go.
+pub proof fn gazes_are_as_drawn(place: Place, size: PupilSize) {
+  spec gaze = Gaze.of(place)
+  spec drawn = place.point(size)
+  spec room = 1.0 - size.radius
+  claim (F64(gaze.x) - drawn.x / room * 100.0).abs() <= 0.53
+  claim (F64(gaze.y) - drawn.y / room * 100.0).abs() <= 0.53
+
+  is_as_drawn(gaze.x, place.x, size)
+  is_as_drawn(gaze.y, place.y, size)
+}
+
+proof fn is_as_drawn(percent: Percent, offset: F64, size: PupilSize) {
+  require offset.abs() <= 0.481 and is_nearest(percent, offset)
+  claim (F64(percent) - offset * size.roam / (1.0 - size.radius) * 100.0).abs() <= 0.53
+
+  prove (F64(percent) - offset * size.roam / (1.0 - size.radius) * 100.0).abs() <= 0.53 by {
+    cases size
+  }
 }
 
 // Rounding to hundredths never makes a glance out to be much more or less than it is.

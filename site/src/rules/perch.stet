@@ -29,6 +29,11 @@ pub fn perch_near(face: Face, body: Body, taken: [Lane]) -> Perch? {
   claim if result is some(perch) { not taken.has(perch.lane) }
   claim if not face.eyes.is_empty() and taken.size < lane_count { result is not none }
 
+  // In a wide tank, no bubble opens at a side that its face has swung out to.
+  claim if result is some(perch) {
+    if perch.goes_left { perch.tip.x >= 210.0 } else { not (perch.tip.x > 510.0) }
+  }
+
   discs = face.eyes.map(eye => (body.point_at(eye.socket.middle()), F64(eye.socket.radius)))
   x = discs.sum(((point, _)) => point.x) / F64(discs.size)
   top = try discs.map(((point, radius)) => point.y - radius).min()

@@ -48,10 +48,46 @@ fn tamed(number: F64) -> F64 {
 }
 
 // The middle of a pupil of this size. The page draws it at exactly these numbers.
-pub fn Place.point(self, size: PupilSize) -> Vector { vector(@x * size.roam, @y * size.roam) }
+pub fn Place.point(self, size: PupilSize) -> Vector {
+  // No pupil is ever drawn over its rim.
+  claim result.x * result.x + result.y * result.y <= (1.0 - size.radius) * (1.0 - size.radius)
+
+  (x, y) = (@x * size.roam, @y * size.roam)
+  prove if size == :usual { x == @x and y == @y }
+  prove if size == :usual { x * x + y * y == @x * @x + @y * @y }
+  prove if size == :beady { x * x + y * y <= 0.48999 }
+  prove if size == :huge { x * x + y * y <= 0.062499 }
+  vector(x, y)
+}
 
 // Where a pupil is once it has changed size. Its middle stays put, unless the rim pushes it in.
 pub fn Place.resized(self, from: PupilSize, to: PupilSize) -> Place {
+  spec before = @point(from)
+  claim if is_clear_of_rim(before, to) {
+    after = result.point(to)
+    (after.x - before.x).abs() <= 1e-9 and (after.y - before.y).abs() <= 1e-9
+  }
+
   point = @point(from)
-  Place.nearest(point.x / to.roam, point.y / to.roam)
+  (x, y) = (point.x / to.roam, point.y / to.roam)
+  prove if is_clear_of_rim(point, to) { x * x + y * y <= 0.23 } by { cases to }
+  prove if is_clear_of_rim(point, to) { x.abs() <= 1.0 and y.abs() <= 1.0 } by { cases to }
+  place = Place.nearest(x, y)
+  proof scales_back(point.x, place.x, to)
+  proof scales_back(point.y, place.y, to)
+  place
+}
+
+// Whether a pupil with its middle here has a thousandth of its eye's radius to spare.
+spec fn is_clear_of_rim(point: Vector, size: PupilSize) -> Bool {
+  point.x * point.x + point.y * point.y <= (0.999 - size.radius) * (0.999 - size.radius)
+}
+
+proof fn scales_back(offset: F64, scaled: F64, size: PupilSize) {
+  require offset.abs() <= 1.5
+  claim if scaled == offset / size.roam { (scaled * size.roam - offset).abs() <= 1e-9 }
+
+  prove if scaled == offset / size.roam { (scaled * size.roam - offset).abs() <= 1e-9 } by {
+    cases size
+  }
 }

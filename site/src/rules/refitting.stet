@@ -39,6 +39,8 @@ fn put_back(sockets: [Socket], silhouette: Silhouette, pupil_size: PupilSize) ->
     not silhouette.covers(wanted.middle()) or is_taken(wanted, result)
   }
 
+  claim result.pupil_size == pupil_size
+
   var crowd = Crowd(pupil_size: pupil_size)
   for at, wanted in sockets {
     invariant every done in sockets[..at] {

@@ -28,6 +28,7 @@ pub fn snapshots_of(design: Design) -> List<Snapshot> {
   claim result.size == design.crowd.faces().size
   claim every i, snapshot in result {
     identical(snapshot.face, design.crowd.faces()[i])
+      and snapshot.face.pupil_size == design.crowd.pupil_size
       and identical(snapshot.figure, design.figure)
       and identical(snapshot.eyes(), design.crowd.eyes)
   }

@@ -15,6 +15,7 @@ pub data Toy { crowd: Crowd, hook: Vector, body: Body = Body {} }
 pub fn Toy.advance(edit self, seconds: F64, grip: Grip?) -> ignorable List<Clack> {
   claim @crowd.eyes.size == old @crowd.eyes.size
   claim every i in 0..@crowd.eyes.size { @crowd.eyes[i].socket == old @crowd.eyes[i].socket }
+  claim @crowd.pupil_size == old @crowd.pupil_size
 
   span = min(seconds, longest_frame)
   moments = (span / longest_moment).ceil().to_int_clamped(low: 0)

@@ -59,8 +59,9 @@ pub fn outfit_for(figure: Figure, kept: Design) -> Outfit {
   claim if kept.figure is :doodle(before) and figure is :doodle(after) {
     if after.strokes.first() == before.strokes.first() {
       result.crowd.eyes.size + result.came_off == kept.crowd.eyes.size
+        and result.crowd.pupil_size == kept.crowd.pupil_size
     } else {
-      result.crowd.eyes.is_empty() and result.came_off == 0
+      result.crowd.eyes.is_empty() and result.came_off == 0 and result.crowd.pupil_size == :usual
     }
   }
 
