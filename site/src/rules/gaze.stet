@@ -36,10 +36,6 @@ pub proof fn gazes_are_as_drawn(place: Place, size: PupilSize) {
 proof fn is_as_drawn(percent: Percent, offset: F64, size: PupilSize) {
   require offset.abs() <= 0.481 and is_nearest(percent, offset)
   claim (F64(percent) - offset * size.roam / (1.0 - size.radius) * 100.0).abs() <= 0.53
-
-  prove (F64(percent) - offset * size.roam / (1.0 - size.radius) * 100.0).abs() <= 0.53 by {
-    cases size
-  }
 }
 
 // Rounding to hundredths never makes a glance out to be much more or less than it is.

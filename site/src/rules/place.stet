@@ -53,6 +53,8 @@ pub fn Place.point(self, size: PupilSize) -> Vector {
   claim result.x * result.x + result.y * result.y <= (1.0 - size.radius) * (1.0 - size.radius)
 
   (x, y) = (@x * size.roam, @y * size.roam)
+
+  // A Usual pupil's numbers aren't rounded at all, and the others have room to spare.
   prove if size == :usual { x == @x and y == @y }
   prove if size == :usual { x * x + y * y == @x * @x + @y * @y }
   prove if size == :beady { x * x + y * y <= 0.48999 }
@@ -86,8 +88,4 @@ spec fn is_clear_of_rim(point: Vector, size: PupilSize) -> Bool {
 proof fn scales_back(offset: F64, scaled: F64, size: PupilSize) {
   require offset.abs() <= 1.5
   claim if scaled == offset / size.roam { (scaled * size.roam - offset).abs() <= 1e-9 }
-
-  prove if scaled == offset / size.roam { (scaled * size.roam - offset).abs() <= 1e-9 } by {
-    cases size
-  }
 }
