@@ -56,3 +56,66 @@ damaged saves, Escape at "Empty the album?", keys behind a dialog, a saved PNG, 
   stays empty. Rule 3 calls that one free.
 - **At 568 by 320, a card's close-up opens scrolled down,** with the top of the picture cut off,
   through the eyes. The bubbles there hide much of the figure, as README.md's limits say.
+
+## 2027-01-09, a second review, of d42b8ac
+
+I drove the released page in Chromium, where the first review didn't go. The code is the same, so
+its three bugs still stand, and the new ones are numbered on from them. These held:
+
+- **Older builds.** Four of them saved a doodle's eyes and an album, and this one opened them with
+  the same eyes, cards and pupils. Going back to either of the last two, and forward again, kept
+  the eyes and the cards' names and strengths.
+- **Tabs.** One that was frozen, or brought back by Back, caught up with the other. With storage
+  blocked, the eyes and the album lasted for the visit.
+- **Motion.** The toy came to rest at 15 to 240 frames a second. A pair of size 10, 20 or 120 caught
+  all twelve within 90 Shakes and Twirls, at each size of pupil. Chromium's emulated motion sensor
+  shook the toy, and it stayed in the tank.
+- **Sound,** measured but not heard. Thirty eyes didn't clip, and it's silent at rest and when off.
+- **Input.** Taps and strokes landed true in ten windows, from 280 to 3440 wide, and every creature
+  takes eyes just where it's drawn. Two fingers, two mouse buttons, letting go outside the window
+  and Escape in mid-stroke left nothing stuck.
+
+I tried no real phone and no other browser. Lengths on the pad are its own, of 560 by 420.
+
+### Bugs, worst first
+
+**4. A small drawing comes apart when it's hung.**
+
+- Input: in one stroke, color in a patch that's 140 wide, with eight level passes 14 apart. The pad
+  shows a solid block. Hang it up, and tap its middle.
+- Right: a larger solid block, which takes the eye. SPEC.md hangs the shape that the player drew.
+- Seen: a thin winding line, with water between its passes. The tap gets "Eyes don't stick to
+  water". A stick figure about 140 tall, whose parts all touch on the pad, hangs as six loose pieces.
+
+**5. Coloring back and forth wipes out what the stroke has already colored.**
+
+- Input: with Red, make five level passes in one stroke, 240 long and 12 apart. That's a solid red
+  bar. Do the same with a sixth pass, which ends 60 below the start.
+- Right: a slightly taller solid bar. The stroke never meets its start, and more crayon shouldn't
+  leave less color.
+- Seen: three thin red stripes with water between them. A red line that's drawn 200 out and 180 back
+  over itself becomes a thin black one, with no red at all, and hangs that way. This is bug 2's
+  opposite, so try both after mending either.
+
+**6. With larger text, bubbles cover the print, and the toy can vanish.**
+
+- Input: set the browser's font size to 20, from 16. At 320 by 568, press Add an eye eight times on
+  bare Toast, at size 30. Press Shake five times, and look twelve times after each, 200 ms apart.
+- Right: rule 9 keeps bubbles off the print, and no limit is given for the size of text.
+- Seen: a bubble lay over the settled print in 42 of the 60 looks, at times over about half of its
+  picture. At 390 by 844 with a font size of 24, it was 37. At 568 by 320 the stage is 73 pixels wide
+  with 20, and 0 with 24, so there's no figure to see or tap. With 16, none of this happened.
+
+### For the owner to decide
+
+- **A tap that slips 4 pixels does nothing** at 568 by 320, and nothing says why. It's 5 at 844 by
+  390, and 8 at 390 by 844. These were emulated touches. Is that enough room for a finger?
+- **Taking back a change to a doodle on the pad doesn't give its eyes back.** I put four eyes of size
+  12 on a circle of radius 55, added two strokes out to the pad's corners, and hung it. Two came off.
+  I took both strokes back and hung the very same circle, which had two eyes of size 34. That's what
+  rule 6 says, but should it be?
+- **Add an eye may choose the threads that a doodle hangs by.** On a square U, 400 by 300, the first
+  four eyes all went on the threads across its top, and none on the drawing.
+- **An older build's tab can't save the toy once this one has opened.** It says "Your changes
+  couldn't be saved on this device", and not that a reload would help. README.md's limits speak of
+  such a tab as if it went on saving.
