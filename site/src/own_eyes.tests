@@ -158,8 +158,13 @@ test "eyes that no longer fit a doodle are shrunk or come off, until Undo" {
 }
 
 // What the player expects: the figure that's hanging, and the eyes last seen on each, and the size
-// of pupil last chosen for it.
-data Memory { hanging: Text, eyes: Map<Text, List<List<F64>>>, sizes: Map<Text, Text> = Map() }
+// of pupil last chosen for it. `last_sketch` is the doodle that was last hung.
+data Memory {
+  hanging: Text,
+  eyes: Map<Text, List<List<F64>>>,
+  sizes: Map<Text, Text> = Map(),
+  last_sketch: Sketch? = none,
+}
 
 // The name that the hanging figure's eyes are remembered under.
 fn Memory.owner(self) -> Text { Sketch.from_name(@hanging)?.doodle else @hanging }
@@ -179,6 +184,7 @@ const corners: List<(Int, Int)> = [(-100, -70), (100, -70), (100, 70), (-100, 70
 
 type Step =
   | pick(Text)
+  | pick_doodle
   | hang(Sketch)
   | choose(Text)
   | add_eye
@@ -198,7 +204,7 @@ test "whatever is done, in either of two tabs, a figure comes back with the eyes
   steps: List<Step> = [
     :pick("Barreleye"), :pick("Toast"), :pick("Teapot"), :hang(:plain_box), :hang(:with_nose),
     :hang(:flag), :add_eye, :add_eye, :add_eye, :peel_all, :undo, :undo, :undo, :reload,
-    :switch_tabs, :choose("Beady"), :choose("Usual"), :choose("Huge"),
+    :switch_tabs, :choose("Beady"), :choose("Usual"), :choose("Huge"), :pick_doodle, :pick_doodle,
   ]
 
   tabs = [open_tab("/"), open_tab("/")]
@@ -212,9 +218,14 @@ test "whatever is done, in either of two tabs, a figure comes back with the eyes
         tab.click(creature)
         memory.hanging = creature
       }
+      :pick_doodle => if memory.last_sketch is some(sketch) {
+        tab.click("Your doodle")
+        memory.hanging = sketch.name
+      }
       :hang(sketch) => {
         hang_sketch(tab, sketch)
         memory.hanging = sketch.name
+        memory.last_sketch = sketch
         memory.eyes.retain((name, _) => name == sketch.doodle or not (name is "box" | "flag"))
         memory.sizes.retain((name, _) => name == sketch.doodle or not (name is "box" | "flag"))
       }
@@ -251,6 +262,7 @@ test "whatever is done, in either of two tabs, a figure comes back with the eyes
 
     for it in tabs {
       expect eyes_in(it) == memory.eyes_now() and chosen_in(it) == memory.size_now()
+      expect it.texts(css(".shelf button")).has("Your doodle") == (memory.last_sketch is not none)
     }
   }
 }

@@ -23,6 +23,7 @@ pub var toy = Toy { crowd: @saved.value.hanging().crowd, hook: @figure.hook() }
 pub var is_slow = false
 var hand = Hand.nobody
 
+pub live choices = @saved.value.choices()
 pub live faces = @toy.crowd.faces()
 pub live pupil_size = @toy.crowd.pupil_size
 

@@ -34,6 +34,20 @@ pub fn Wardrobe.kept_for(self, figure: Figure) -> Design {
   @put_away.first_where(it => peg_of(it.figure) == peg_of(figure)) else Design { figure }
 }
 
+// The figures that can be picked.
+pub fn Wardrobe.choices(self) -> List<Figure> {
+  // No eyes are kept out of reach, and nor is a size of pupil.
+  claim every figure: Figure {
+    kept = @kept_for(figure)
+    result.has(kept.figure) or identical(kept, Design { figure })
+  }
+
+  // Each is the very figure that its peg's eyes are on, so picking it replaces nothing.
+  claim every choice in result { @kept_for(choice).figure == choice }
+
+  Creature.all.map(creature => :creature(creature))
+}
+
 // Puts away what's hanging, unless `next` takes its peg.
 pub fn Wardrobe.hang(edit self, next: Design) {
   claim identical(@hanging(), next) and identical(@kept_for(next.figure), next)

@@ -1,6 +1,6 @@
 // The figures to choose from.
 import icons { Icon }
-import ../rules/figure { Creature, Figure }
+import ../rules/figure { Figure }
 import ../stage
 import ../workshop
 import ./picture { Drawing }
@@ -12,7 +12,7 @@ pub view Shelf() {
   <section class="panel">
     <h2>"Pick something"</h2>
     <div class="shelf">
-      for creature in Creature.all { <Choice figure={:creature(creature)}/> }
+      for i, figure in stage.choices key i { <Choice figure={figure}/> }
     </div>
     <button on.click={@is_drawing = true}><Icon name={icons.pencil}/>"Draw your own"</button>
     if @is_drawing {
