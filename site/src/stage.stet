@@ -9,7 +9,7 @@ import ./rules/plane { Vector, vector }
 import ./rules/press { Press }
 import ./rules/shake { Shake }
 import ./rules/toy { Toy }
-import ./rules/wardrobe { first_wardrobe }
+import ./rules/wardrobe { Replaced, first_wardrobe }
 import ./speech
 import ./workshop
 
@@ -39,8 +39,13 @@ pub fn kept_for(figure: Figure) -> Design {
   @saved.value.kept_for(figure)
 }
 
-// `restored` goes back on its peg first, without being shown.
-pub fn hang(next: Design, restored: Design? = none) {
+pub fn replaced_by(figure: Figure) -> Replaced {
+  @saved.read_again()
+  @saved.value.replaced_by(figure)
+}
+
+// `restored` goes back on its peg, without being shown.
+pub fn hang(next: Design, restored: Replaced? = none) {
   claim camera.look_at(next) called
 
   show(next)
@@ -61,10 +66,9 @@ fn show(next: Design) {
 }
 
 // This starts from what's saved now, so it can't undo another tab's work on another figure.
-fn save(next: Design, restored: Design?) {
+fn save(next: Design, restored: Replaced?) {
   @saved.change(wardrobe => {
-    if restored is some(design) { wardrobe.hang(design) }
-    wardrobe.hang(next)
+    if restored is some(replaced) { wardrobe.go_back(next, replaced) } else { wardrobe.hang(next) }
   })
 }
 

@@ -8,13 +8,13 @@ import ./rules/figure { Figure }
 import ./rules/place { PupilSize }
 import ./rules/plane { Vector }
 import ./rules/sticking { Plan, Refusal, plan_anywhere, plan_tap }
-import ./rules/wardrobe { outfit_for }
+import ./rules/wardrobe { Replaced, outfit_for }
 import ./stage
 
 pub type Notice = refused(Refusal) | came_off(count: Int)
 
 // How things were before a change: what was hanging, and what was kept on the peg that it changed.
-data Before { hanging: Design, replaced: Design }
+data Before { hanging: Design, replaced: Replaced }
 
 pub var eye_radius: Radius = 40
 
@@ -69,6 +69,9 @@ pub fn choose_pupils(size: PupilSize) {
   change_to(Design { figure: stage.figure, crowd })
 }
 
+// A tab that has missed a save may show an older doodle, which mustn't replace the one that's kept.
+pub fn pick(figure: Figure) { choose(stage.kept_for(figure).figure) }
+
 pub fn choose(figure: Figure) {
   if figure == stage.figure { return }
 
@@ -84,7 +87,7 @@ fn change_to(design: Design) {
 }
 
 fn before_hanging(figure: Figure) -> Before {
-  Before { hanging: stage.design(), replaced: stage.kept_for(figure) }
+  Before { hanging: stage.design(), replaced: stage.replaced_by(figure) }
 }
 
 pub fn undo_change() {

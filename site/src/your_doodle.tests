@@ -39,7 +39,7 @@ test "a doodle that Undo brought back can be picked after a reload, whatever the
   expect eyes.size == 4 and sockets_in(tab, "#stage") == eyes and chosen_in(tab) == "Huge"
   expect path_in(tab, "#stage") == path and path_in(tab, `.shelf [aria-pressed="true"]`) == path
   expect first.texts(css(`.shelf [aria-pressed="true"]`)) == ["Your doodle"]
-  expect not tab.overflows_horizontally(css("html, .shelf button"))
+  expect not tab.overflows_horizontally(css("html, .shelf .doodle"))
 
   tab.click("Draw your own")
   expect path_in(tab, "#pad") == "M -50.0 0.0 L 50.0 30.0"

@@ -75,6 +75,21 @@
   height: auto;
 }
 
+/* It has a low row to itself, so that the eye tools stay in sight. */
+.shelf button.doodle {
+  grid-column: 1 / -1;
+  flex-direction: row;
+  justify-content: center;
+  gap: 0.5rem;
+  min-height: 2.5rem;
+  padding-block: 0.125rem;
+  font-size: 0.75rem;
+}
+
+.shelf .doodle svg {
+  width: 2.75rem;
+}
+
 .sizer {
   display: grid;
   grid-template-columns: 4rem minmax(0, 1fr);

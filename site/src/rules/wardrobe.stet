@@ -1,7 +1,6 @@
 // The eyes of every figure. It's what lasts until the next visit.
 import json { Json }
 import ./design { Design, first_design }
-import ./doodle { Doodle }
 import ./crowd { Crowd }
 import ./figure { Creature, Figure }
 import ./refitting { refitted }
@@ -34,7 +33,12 @@ pub fn Wardrobe.kept_for(self, figure: Figure) -> Design {
   @put_away.first_where(it => peg_of(it.figure) == peg_of(figure)) else Design { figure }
 }
 
-// The figures that can be picked.
+fn Wardrobe.last_doodle(self) -> Figure? {
+  if @figure is :doodle(_) { return @figure }
+  @put_away.first_where(it => peg_of(it.figure) == :doodle)?.figure
+}
+
+// The figures that can be picked: the creatures, and then the doodle that was last hung.
 pub fn Wardrobe.choices(self) -> List<Figure> {
   // No eyes are kept out of reach, and nor is a size of pupil.
   claim every figure: Figure {
@@ -45,7 +49,8 @@ pub fn Wardrobe.choices(self) -> List<Figure> {
   // Each is the very figure that its peg's eyes are on, so picking it replaces nothing.
   claim every choice in result { @kept_for(choice).figure == choice }
 
-  Creature.all.map(creature => :creature(creature))
+  creatures = Creature.all.map(creature => Figure.creature(creature))
+  creatures + [@last_doodle() else return creatures]
 }
 
 // Puts away what's hanging, unless `next` takes its peg.
@@ -62,6 +67,21 @@ pub fn Wardrobe.hang(edit self, next: Design) {
   @put_away = ([@hanging()] + @put_away).filter(it => peg_of(it.figure) != peg_of(next.figure))
   @figure = next.figure
   @crowd = next.crowd
+}
+
+// What hanging a figure takes the place of. For the first doodle, that's an empty peg.
+pub type Replaced = design(Design) | no_doodle
+
+pub fn Wardrobe.replaced_by(self, figure: Figure) -> Replaced {
+  if figure is :doodle(_) and @last_doodle() is none { return :no_doodle }
+  :design(@kept_for(figure))
+}
+
+// Hangs `earlier` again, with a peg put back as it was.
+pub fn Wardrobe.go_back(edit self, earlier: Design, replaced: Replaced) {
+  if replaced is :design(design) { @hang(design) }
+  @hang(earlier)
+  if replaced is :no_doodle { @put_away.retain(it => peg_of(it.figure) != :doodle) }
 }
 
 // `came_off` counts the eyes that a changed doodle has lost.
