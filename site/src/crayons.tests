@@ -1,0 +1,76 @@
+// What a stroke looks like, on the pad and when it's hung.
+import json
+import test_tabs { BrowserTab, css, open_tab }
+import ./helpers { Silence, draw, numbers_in, sockets_in, stick }
+import ./rules/doodle { Crayon }
+import ./rules/painter { Coat, coat_of, color_at, water }
+import ./rules/plane { Vector, vector }
+import ./speaker { Speaker }
+
+with test_tabs, Speaker = Silence {}
+
+// Goes straight from corner to corner, in steps of about 8.
+fn through(corners: [(Int, Int)]) -> List<Vector> {
+  points = corners.map(((x, y)) => vector(F64(x), F64(y)))
+  var track: List<Vector> = [points[0]]
+  for i in 1..points.size {
+    steps = ((points[i] - points[i - 1]).length() / 8.0).round().to_int_clamped(low: 1)
+    for step in 1..=steps {
+      track.push(points[i - 1].mix(points[i], F64(step) / F64(steps)))
+    }
+  }
+
+  track
+}
+
+// Level passes, back and forth, about the pad's middle.
+fn passes(count: Int, reach: Int, apart: Int) -> List<Vector> {
+  var corners = List<(Int, Int)>()
+  for i in 0..count {
+    (x, y) = (if i % 2 == 0 { reach } else { -reach }, i * apart - (count - 1) * apart / 2)
+    corners.extend([(-x, y), (x, y)])
+  }
+
+  through(corners)
+}
+
+// Opens the pad with one stroke on it. Drawing each point with the pointer would be slow.
+fn pad_with(crayon: Crayon, track: [Vector]) -> BrowserTab {
+  points = track.map(it => (it.x.round().to_int_clamped(), it.y.round().to_int_clamped()))
+  tab = open_tab("/")
+  tab.click("Draw your own")
+  tab.store(
+    :local,
+    "sketch",
+    json.fill(`{"strokes":[{"crayon":?,"points":?}]}`, crayon.name, points),
+  )
+  tab
+}
+
+fn picture_in(tab: BrowserTab, where_to_look: Str) -> List<Coat> {
+  List.filled_by(tab.count(css("{where_to_look} .drawing path")), i => {
+    path = css("{where_to_look} .drawing path:nth-child({i + 1})")
+    [d, fill, stroke, width] = ["d", "fill", "stroke", "stroke-width"].map(
+      name => tab.attribute(path, name) else ""
+    ) else panic("there are four")
+    coat_of(d, fill, stroke, width.to_float() else panic("a width is a number"))
+  })
+}
+
+fn takes_an_eye(tab: BrowserTab, spot: Vector) -> Bool {
+  before = sockets_in(tab, "#stage").size
+  stick(tab, spot.x, spot.y, 10)
+  sockets_in(tab, "#stage").size == before + 1
+}
+
+test "a small block hangs as a solid one, three times the size, whose middle takes an eye" {
+  tab = pad_with(:yellow, passes(8, 70, 14))
+  tab.click("Hang it up")
+  hung = picture_in(tab, "#stage")
+  for y in -165..=165 {
+    expect color_at(hung, vector(0.0, F64(y))) == Crayon.yellow.color
+  }
+
+  expect color_at(hung, vector(0.0, 181.0)) != water and color_at(hung, vector(0.0, 185.0)) == water
+  expect takes_an_eye(tab, Vector.zero())
+}
