@@ -1,6 +1,9 @@
 import json
+import random
 import ./drawing { Silhouette }
 import ./crowd { Crowd }
+import ./painter { Coat, coats_of, color_at, water }
+import ./plane { direction }
 import ./sticking { plan_anywhere }
 
 fn stroke_through(points: [(Int, Int)]) -> Stroke {
@@ -60,4 +63,68 @@ test "Add an eye finds the room at the far end of a caterpillar" {
   }
 
   expect crowd.eyes.map(eye => Int(eye.socket.radius)) == [120, 120, 120]
+}
+
+fn between(edit dice: random.Rng, low: F64, high: F64) -> F64 { low + dice.float() * (high - low) }
+
+// A slow or a fast stroke that curls, turns corners and doubles back.
+fn scribble(edit dice: random.Rng, crayon: Crayon) -> Stroke {
+  var point = vector(between(edit dice, -60.0, 60.0), between(edit dice, -60.0, 60.0))
+  var heading = between(edit dice, 0.0, 6.3), curl = between(edit dice, -0.5, 0.5)
+  var stroke = Stroke(crayon, point)
+  step = [6.0, 8.0, 15.0, 50.0][dice.below(4)]
+  for _ in 0..dice.below(60) {
+    match dice.below(20) {
+      0 => heading += between(edit dice, 0.0, 6.3)
+      1 => heading += 3.14
+      2 | 3 => curl = between(edit dice, -0.5, 0.5)
+      else => heading += curl
+    }
+
+    point += direction(heading) * step
+    stroke.extend_to(point, most_points)
+  }
+
+  stroke
+}
+
+fn spot_near(edit dice: random.Rng, track: [Vector]) -> Vector {
+  track[dice.below(track.size)]
+    + direction(between(edit dice, 0.0, 6.3)) * between(edit dice, 0.0, 30.0)
+}
+
+// It's none at an edge, where rounding could give either color.
+fn sure_color_at(picture: [Coat], spot: Vector) -> Text? {
+  color = color_at(picture, spot)
+  for i in 0..8 {
+    if color_at(picture, spot + direction(F64(i) * 0.785) * 0.4) != color { return none }
+  }
+
+  color
+}
+
+test "what hangs is the pad's picture at another size, and a tap on its crayon never misses" (
+  seed: u32,
+) {
+  var dice = random.new(seed), doodle = Doodle {}
+  for _ in 0..=dice.below(3) {
+    crayon = Crayon.all[dice.below(Crayon.all.size)]
+    doodle.strokes.push(scribble(edit dice, crayon))
+  }
+
+  points = doodle.strokes.flat_map(stroke => stroke.track())
+  var low = points[0], high = points[0]
+  for point in points { (low, high) = (low.min(point), high.max(point)) }
+  scale = min(3.0, min(500.0 / (high.x - low.x), 350.0 / (high.y - low.y)))
+
+  pad = coats_of(doodle.strokes.flat_map(stroke => stroke.parts()))
+  hung = coats_of(doodle.hung_parts().filter(part => part.stroke != "#cfe0ee"))
+  silhouette = Silhouette.of(doodle.hung_parts())
+  for _ in 0..100 {
+    spot = spot_near(edit dice, points)
+    color = sure_color_at(pad, spot) else continue
+    hung_spot = (spot - low.mix(high, 0.5)) * scale
+    expect color_at(hung, hung_spot) == color
+    expect color == water or silhouette.covers(hung_spot)
+  }
 }
