@@ -88,6 +88,7 @@
 
 .shelf .doodle svg {
   width: 2.75rem;
+  overflow: visible;
 }
 
 .sizer {

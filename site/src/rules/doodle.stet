@@ -60,18 +60,26 @@ pub fn Stroke.extend_to(edit self, point: Vector, room: Int) {
 
 fn Stroke.track(self) -> List<Vector> { @points.map(vector_of) }
 
-pub fn Stroke.parts(self) -> List<Part> { crayon_marks(@track(), @crayon) }
+pub fn Stroke.parts(self) -> List<Part> { @marks(as_drawn) }
 
 pub fn Doodle.room_left(self) -> Int { most_points - @strokes.sum(stroke => stroke.points.size) }
 
 // A stroke that comes back to near its start is a filled shape, and any other is a thick line.
-fn crayon_marks(track: [Vector], crayon: Crayon) -> List<Part> {
+// That's settled on the pad, so the picture is the same in any framing.
+fn Stroke.marks(self, framing: Framing) -> List<Part> {
+  track = @track()
   span = Bounds.of(track).size().max_abs_component()
   gap = (track[track.size - 1] - track[0]).length()
-  path = smooth_path(track)
-  if span >= 14.0 and gap <= span * 0.35 { return [shape("{path} Z", crayon.color)] }
-  if crayon == :black { return [line(path, ink, 9.0)] }
-  [line(path, ink, 24.0), line(path, crayon.color, 15.0)]
+  path = smooth_path(framing.show(track))
+  parts: List<Part> = if span >= 14.0 and gap <= span * 0.35 {
+    [shape("{path} Z", @crayon.color)]
+  } else if @crayon == :black {
+    [line(path, ink, 9.0)]
+  } else {
+    [line(path, ink, 24.0), line(path, @crayon.color, 15.0)]
+  }
+
+  parts.map(part => Part { ..part, width: part.width * framing.scale })
 }
 
 // Each point is the handle of a curve that ends halfway to the next.
@@ -105,6 +113,12 @@ fn Bounds.middle(self) -> Vector { @low.mix(@high, 0.5) }
 // The point of the pad that hangs at the figure's middle, and how much the drawing is enlarged.
 data Framing { middle: Vector, scale: F64 }
 
+const as_drawn = Framing { middle: Vector.zero(), scale: 1.0 }
+
+fn Framing.show(self, points: [Vector]) -> List<Vector> {
+  points.map(point => (point - @middle) * @scale)
+}
+
 fn Doodle.framing(self) -> Framing {
   bounds = Bounds.of(@strokes.flat_map(stroke => stroke.track()))
   size = bounds.size().max(hung_size / largest_scale)
@@ -114,7 +128,7 @@ fn Doodle.framing(self) -> Framing {
 // The strokes as they hang, centered on the figure's middle and scaled to fit.
 fn Doodle.hung_tracks(self) -> List<List<Vector>> {
   framing = @framing()
-  @strokes.map(stroke => stroke.track().map(point => (point - framing.middle) * framing.scale))
+  @strokes.map(stroke => framing.show(stroke.track()))
 }
 
 pub fn Doodle.is_version_of(self, other: Doodle) -> Bool {
@@ -143,8 +157,8 @@ pub fn Doodle.brow(self) -> Vector {
 
 // There may be nothing drawn at the hook, so a thread goes from it to each side of the doodle.
 pub fn Doodle.hung_parts(self) -> List<Part> {
-  (tracks, hook) = (@hung_tracks(), @hook())
-  points = tracks.flat_map(track => track)
+  (framing, hook) = (@framing(), @hook())
+  points = @hung_tracks().flat_map(track => track)
   var parts = List<Part>()
   for side in [-1.0, 1.0] {
     nearest =
@@ -152,6 +166,5 @@ pub fn Doodle.hung_parts(self) -> List<Part> {
     parts.push(line("M {pair(hook)} L {pair(nearest)}", "#cfe0ee", 3.0))
   }
 
-  for i, track in tracks { parts.append(crayon_marks(track, @strokes[i].crayon)) }
-  parts
+  parts + @strokes.flat_map(stroke => stroke.marks(framing))
 }

@@ -20,7 +20,7 @@ test "a drawing is the last doodle changed only if its first stroke is the same"
 
 // A tap at the very edge can be rounded to a spot that's just off the figure.
 test "an unchanged doodle keeps even an eye that's off the figure" {
-  kept = Design { figure: dots([(:red, 0.0)]), crowd: Crowd([Socket { x: 21, y: 0, radius: 40 }]) }
+  kept = Design { figure: dots([(:red, 0.0)]), crowd: Crowd([Socket { x: 45, y: 0, radius: 40 }]) }
   expect outfit_for(kept.figure, kept) == Outfit { crowd: kept.crowd }
 }
 
