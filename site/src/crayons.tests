@@ -3,6 +3,7 @@ import json
 import test_tabs { BrowserTab, css, open_tab }
 import ./helpers { Silence, draw, numbers_in, sockets_in, stick }
 import ./rules/doodle { Crayon }
+import ./rules/drawing { ink }
 import ./rules/painter { Coat, coat_of, color_at, water }
 import ./rules/plane { Vector, vector }
 import ./speaker { Speaker }
@@ -73,4 +74,26 @@ test "a small block hangs as a solid one, three times the size, whose middle tak
 
   expect color_at(hung, vector(0.0, 181.0)) != water and color_at(hung, vector(0.0, 185.0)) == water
   expect takes_an_eye(tab, Vector.zero())
+}
+
+test "six passes back and forth make a solid bar" {
+  tab = pad_with(:red, passes(6, 120, 12))
+  pad = picture_in(tab, "#pad")
+  tab.click("Hang it up")
+  hung = picture_in(tab, "#stage")
+  for y in -30..=30 {
+    spot = vector(0.0, F64(y))
+    expect color_at(pad, spot) == Crayon.red.color
+    expect color_at(hung, spot * (500.0 / 240.0)) == Crayon.red.color
+  }
+}
+
+test "a line that's drawn out and back is as red and as thick as one that stops" {
+  corners = each([(-100, 0), (100, 0), (100, 0)], [(-100, 0), (100, 0), (-80, 0)])
+  pad = picture_in(pad_with(:red, through(corners)), "#pad")
+  for x in [-90.0, 0.0, 90.0] {
+    across = [-13.0, -11.0, -7.0, 0.0, 7.0, 11.0, 13.0].map(y => color_at(pad, vector(x, y)))
+    red = Crayon.red.color
+    expect across == [water, ink, red, red, red, ink, water]
+  }
 }
