@@ -2,7 +2,7 @@ import json
 import random
 import ./drawing { Silhouette }
 import ./crowd { Crowd }
-import ./painter { Coat, coats_of, color_at, water }
+import ./painter { Coat, coat_of, coats_of, color_at, water }
 import ./plane { direction }
 import ./sticking { plan_anywhere }
 
@@ -68,10 +68,10 @@ test "Add an eye finds the room at the far end of a caterpillar" {
 fn between(edit dice: random.Rng, low: F64, high: F64) -> F64 { low + dice.float() * (high - low) }
 
 // A slow or a fast stroke that curls, turns corners and doubles back.
-fn scribble(edit dice: random.Rng, crayon: Crayon) -> Stroke {
+fn scribble(edit dice: random.Rng) -> Stroke {
   var point = vector(between(edit dice, -60.0, 60.0), between(edit dice, -60.0, 60.0))
   var heading = between(edit dice, 0.0, 6.3), curl = between(edit dice, -0.5, 0.5)
-  var stroke = Stroke(crayon, point)
+  var stroke = Stroke(Crayon.all[dice.below(Crayon.all.size)], point)
   step = [6.0, 8.0, 15.0, 50.0][dice.below(4)]
   for _ in 0..dice.below(60) {
     match dice.below(20) {
@@ -107,10 +107,7 @@ test "what hangs is the pad's picture at another size, and a tap on its crayon n
   seed: u32,
 ) {
   var dice = random.new(seed), doodle = Doodle {}
-  for _ in 0..=dice.below(3) {
-    crayon = Crayon.all[dice.below(Crayon.all.size)]
-    doodle.strokes.push(scribble(edit dice, crayon))
-  }
+  for _ in 0..=dice.below(3) { doodle.strokes.push(scribble(edit dice)) }
 
   points = doodle.strokes.flat_map(stroke => stroke.track())
   var low = points[0], high = points[0]
@@ -126,5 +123,21 @@ test "what hangs is the pad's picture at another size, and a tap on its crayon n
     hung_spot = (spot - low.mix(high, 0.5)) * scale
     expect color_at(hung, hung_spot) == color
     expect color == water or silhouette.covers(hung_spot)
+  }
+}
+
+// Where the pointer went.
+fn course_of(stroke: Stroke) -> Coat { coat_of(smooth_path(stroke.track()), "none", "none", 0.0) }
+
+test "every stroke has its crayon's full line along all of its length" (seed: u32) {
+  var dice = random.new(seed)
+  stroke = scribble(edit dice)
+  (course, picture) = (course_of(stroke), coats_of(stroke.parts()))
+  (colored, inked) = if stroke.crayon == :black { (4.5, 4.5) } else { (7.5, 12.0) }
+  for _ in 0..100 {
+    spot = spot_near(edit dice, stroke.track())
+    (distance, color) = (course.distance_to(spot), color_at(picture, spot))
+    if distance < colored { expect color == stroke.crayon.color }
+    if distance < inked { expect color != water }
   }
 }
