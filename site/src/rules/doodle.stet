@@ -1,6 +1,6 @@
 // A figure that the player draws. Its points are on the sketch pad, whose middle is the origin.
 import json { Json }
-import ./drawing { Part, ink, line, shape }
+import ./drawing { Part, ink, line, patch }
 import ./plane { Vector, vector }
 
 pub const half_width = 280
@@ -64,22 +64,21 @@ pub fn Stroke.parts(self) -> List<Part> { @marks(as_drawn) }
 
 pub fn Doodle.room_left(self) -> Int { most_points - @strokes.sum(stroke => stroke.points.size) }
 
-// A stroke that comes back to near its start is a filled shape, and any other is a thick line.
-// That's settled on the pad, so the picture is the same in any framing.
+// A stroke that comes back to near its start is joined up, and filled. That's settled on the pad, so
+// the picture is the same in any framing.
 fn Stroke.marks(self, framing: Framing) -> List<Part> {
   track = @track()
-  span = Bounds.of(track).size().max_abs_component()
-  gap = (track[track.size - 1] - track[0]).length()
-  path = smooth_path(framing.show(track))
-  parts: List<Part> = if span >= 14.0 and gap <= span * 0.35 {
-    [shape("{path} Z", @crayon.color)]
-  } else if @crayon == :black {
-    [line(path, ink, 9.0)]
-  } else {
-    [line(path, ink, 24.0), line(path, @crayon.color, 15.0)]
-  }
+  is_joined = ends_near_start(track)
+  path = smooth_path(framing.show(track)) + (if is_joined { " Z" } else { "" })
+  var parts = List<Part>()
+  if @crayon != :black { parts.push(line(path, ink, 24.0 * framing.scale)) }
+  if is_joined { parts.push(patch(path, @crayon.color)) }
+  parts + [line(path, @crayon.color, (if @crayon == :black { 9.0 } else { 15.0 }) * framing.scale)]
+}
 
-  parts.map(part => Part { ..part, width: part.width * framing.scale })
+fn ends_near_start(track: [Vector]) -> Bool {
+  span = Bounds.of(track).size().max_abs_component()
+  span >= 14.0 and (track[track.size - 1] - track[0]).length() <= span * 0.35
 }
 
 // Each point is the handle of a curve that ends halfway to the next.

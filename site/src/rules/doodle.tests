@@ -14,7 +14,7 @@ fn stroke_through(points: [(Int, Int)]) -> Stroke {
 
 test "a loop is filled, even if it doesn't quite close, and an arc isn't" {
   closed = stroke_through([(0, 0), (100, 0), (100, 100), (0, 100), (0, 20)])
-  expect closed.parts().map(part => part.fill) == ["#f2635f"]
+  expect color_at(coats_of(closed.parts()), vector(50.0, 50.0)) == "#f2635f"
   open = stroke_through([(0, 0), (100, 0), (100, 100), (0, 100)])
   expect open.parts().all(part => part.fill == "none")
 }

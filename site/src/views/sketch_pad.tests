@@ -27,7 +27,7 @@ test "a doodle is drawn, hung, given eyes and shaken into the album" {
   expect tab.is_disabled("Hang it up")
   tab.click("Green")
   draw(tab, box)
-  path = tab.attribute(css("#pad path"), "d") else ""
+  path = tab.attribute(css("#pad path:first-child"), "d") else ""
   expect path.starts_with("M -100.0 -70.0 Q 100.0 -70.0 ")
 
   tab.click("Hang it up")
