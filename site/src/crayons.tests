@@ -5,7 +5,7 @@ import ./helpers { Silence, draw, numbers_in, sockets_in, stick }
 import ./rules/doodle { Crayon }
 import ./rules/drawing { ink }
 import ./rules/painter { Coat, coat_of, color_at, water }
-import ./rules/plane { Vector, vector }
+import ./rules/plane { Vector, direction, vector }
 import ./speaker { Speaker }
 
 with test_tabs, Speaker = Silence {}
@@ -96,4 +96,45 @@ test "a line that's drawn out and back is as red and as thick as one that stops"
     red = Crayon.red.color
     expect across == [water, ink, red, red, red, ink, water]
   }
+}
+
+// It starts with a radius of 120, which changes evenly to `last_radius`.
+fn arc(degrees: Int, last_radius: F64) -> List<Vector> {
+  steps = degrees / 4
+  List.filled_by(steps + 1, i => {
+    share = F64(i) / F64(steps)
+    direction((F64(degrees) * share).to_radians()) * (120.0 + (last_radius - 120.0) * share)
+  })
+}
+
+test "a circle is filled, however far it runs on past its start, and an open arc isn't" {
+  (degrees, last_radius) =
+    each((270, 120.0), (340, 120.0), (405, 120.0), (450, 120.0), (450, 130.0))
+  crayon = each(Crayon.green, Crayon.black)
+  tab = pad_with(crayon, arc(degrees, last_radius))
+  pad = picture_in(tab, "#pad")
+  tab.click("Hang it up")
+  inside = if degrees == 270 { water } else { crayon.color }
+  expect color_at(pad, Vector.zero()) == inside
+  expect color_at(picture_in(tab, "#stage"), Vector.zero()) == inside
+  expect takes_an_eye(tab, Vector.zero()) == (degrees != 270)
+}
+
+test "a fish that crosses itself has its body filled, and not the fork of its tail" {
+  fish = [
+    (160, -60), (80, 0), (0, 60), (-100, 60), (-160, 0), (-100, -60), (0, -60), (80, 0), (160, 60),
+  ]
+
+  tab = pad_with(:orange, through(fish))
+  pad = picture_in(tab, "#pad")
+  tab.click("Hang it up")
+  hung = picture_in(tab, "#stage")
+  (body, fork, scale) = (vector(-40.0, 0.0), vector(145.0, 0.0), 500.0 / 320.0)
+  for x in -160..=80 {
+    expect color_at(pad, vector(F64(x), 0.0)) == Crayon.orange.color
+  }
+
+  expect color_at(hung, body * scale) == Crayon.orange.color and takes_an_eye(tab, body * scale)
+  expect color_at(pad, fork) == water and color_at(hung, fork * scale) == water
+  expect not takes_an_eye(tab, fork * scale)
 }
