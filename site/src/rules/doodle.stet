@@ -64,8 +64,8 @@ pub fn Stroke.parts(self) -> List<Part> { @marks(as_drawn) }
 
 pub fn Doodle.room_left(self) -> Int { most_points - @strokes.sum(stroke => stroke.points.size) }
 
-// A stroke that comes back to near its start is joined up, and filled. That's settled on the pad, so
-// the picture is the same in any framing.
+// A stroke that comes back to near its start is joined up, and filled. That's settled on the pad,
+// so the picture is the same in any framing.
 fn Stroke.marks(self, framing: Framing) -> List<Part> {
   track = @track()
   is_joined = ends_near_start(track)
