@@ -1,7 +1,8 @@
 // A figure that the player draws. Its points are on the sketch pad, whose middle is the origin.
 import json { Json }
 import ./drawing { Part, ink, line, patch }
-import ./plane { Vector, vector }
+import ./enclosure { longest_step, outlines_of }
+import ./plane { Bounds, Vector, vector }
 
 pub const half_width = 280
 pub const half_height = 210
@@ -64,16 +65,27 @@ pub fn Stroke.parts(self) -> List<Part> { @marks(as_drawn) }
 
 pub fn Doodle.room_left(self) -> Int { most_points - @strokes.sum(stroke => stroke.points.size) }
 
-// A stroke that comes back to near its start is joined up, and filled. That's settled on the pad,
-// so the picture is the same in any framing.
+// The lines that a crayon draws, from the bottom up, each with its width on the pad.
+fn Crayon.lines(self) -> List<(Literal, F64)> {
+  if self == :black { [(ink, 9.0)] } else { [(ink, 24.0), (@color, 15.0)] }
+}
+
+// A stroke that comes back to near its start is joined up. Under each of its lines goes all that
+// the line closes off, so a loop has no ink inside it unless only the ink touches. That's settled
+// on the pad, so the picture is the same in any framing.
 fn Stroke.marks(self, framing: Framing) -> List<Part> {
   track = @track()
   is_joined = ends_near_start(track)
   path = smooth_path(framing.show(track)) + (if is_joined { " Z" } else { "" })
+  course = points_along(track, is_joined)
   var parts = List<Part>()
-  if @crayon != :black { parts.push(line(path, ink, 24.0 * framing.scale)) }
-  if is_joined { parts.push(patch(path, @crayon.color)) }
-  parts + [line(path, @crayon.color, (if @crayon == :black { 9.0 } else { 15.0 }) * framing.scale)]
+  for (color, width) in @crayon.lines() {
+    outlines = outlines_of(course, width).map(outline => straight_path(framing.show(outline)))
+    if not outlines.is_empty() { parts.push(patch(outlines.join(" "), @crayon.color)) }
+    parts.push(line(path, color, width * framing.scale))
+  }
+
+  parts
 }
 
 fn ends_near_start(track: [Vector]) -> Bool {
@@ -91,23 +103,39 @@ fn smooth_path(track: [Vector]) -> Text {
   path + " L {pair(track[track.size - 1])}"
 }
 
-fn pair(point: Vector) -> Text { "{point.x.to_fixed(1)} {point.y.to_fixed(1)}" }
-
-data Bounds { low: Vector, high: Vector }
-
-fn Bounds.of(points: [Vector]) -> Bounds {
-  first = points.first() else Vector.zero()
-  var bounds = Bounds { low: first, high: first }
-  for point in points {
-    bounds = Bounds { low: bounds.low.min(point), high: bounds.high.max(point) }
+// Close points on the curve that `smooth_path` draws.
+fn points_along(track: [Vector], is_joined: Bool) -> List<Vector> {
+  (first, last) = (track[0], track[track.size - 1])
+  var points: List<Vector> = [first]
+  for i in 2..track.size {
+    follow_curve(edit points, track[i - 1], track[i - 1].mix(track[i], 0.5))
   }
 
-  bounds
+  follow_line(edit points, last)
+  if is_joined { follow_line(edit points, first) }
+  points
 }
 
-fn Bounds.size(self) -> Vector { @high - @low }
+fn follow_curve(edit points: List<Vector>, handle: Vector, to: Vector) {
+  from = copy points[points.size - 1]
+  top_speed = 2.0 * max((handle - from).length(), (to - handle).length())
+  bend = (from.mix(to, 0.5) - handle).length()
 
-fn Bounds.middle(self) -> Vector { @low.mix(@high, 0.5) }
+  // A sharp bend takes more steps, so that its tip isn't cut off.
+  steps = max(top_speed / longest_step, bend.sqrt()).ceil().to_int_clamped()
+  for step in 1..=steps {
+    share = F64(step) / F64(steps)
+    points.push(from.mix(handle, share).mix(handle.mix(to, share), share))
+  }
+}
+
+fn follow_line(edit points: List<Vector>, to: Vector) {
+  follow_curve(edit points, points[points.size - 1].mix(to, 0.5), to)
+}
+
+fn straight_path(corners: [Vector]) -> Text { "M {corners.map(pair).join(" L ")} Z" }
+
+fn pair(point: Vector) -> Text { "{point.x.to_fixed(1)} {point.y.to_fixed(1)}" }
 
 // The point of the pad that hangs at the figure's middle, and how much the drawing is enlarged.
 data Framing { middle: Vector, scale: F64 }

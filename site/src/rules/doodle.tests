@@ -210,3 +210,32 @@ test "a stroke fills all the water that it closes off, and no other" (seed: u32)
     }
   }
 }
+
+// Points that are given twice make sharp corners.
+fn stroke_round(crayon: Crayon, corners: [(Int, Int)]) -> Stroke {
+  Stroke { crayon, points: corners.flat_map(corner => [corner, corner]) }
+}
+
+test "a line that just touches itself closes a loop, and one that leaves a gap doesn't" {
+  (crayon, width) = each((Crayon.red, 24), (Crayon.black, 9))
+  for gap in 0..=width + 5 {
+    for shift in 0..9 {
+      // It's a 9, whose end comes up to its stem.
+      nine = stroke_round(crayon, [(0, 200), (0, -100), (-100, -100), (-100, shift), (-gap, shift)])
+      color = color_at(coats_of(nine.parts()), vector(-50.0, -50.0))
+      if gap <= width { expect color == crayon.color }
+      if gap >= width + 2 { expect color == water }
+    }
+  }
+}
+
+test "a loop stays filled when the stroke goes back round it the other way" {
+  there = [(0, 0), (100, 0), (100, 100), (0, 100), (0, 0)]
+  stroke = stroke_round(:red, each(there + there.reversed(), there + there.reversed() + [(-200, 0)]))
+  expect color_at(coats_of(stroke.parts()), vector(50.0, 50.0)) == Crayon.red.color
+}
+
+test "two passes whose outlines meet keep the ink between them" {
+  hairpin = stroke_round(:red, [(-200, 0), (100, 0), (100, 20), (0, 20)])
+  expect color_at(coats_of(hairpin.parts()), vector(50.0, 10.0)) == ink
+}

@@ -14,3 +14,19 @@ pub fn limited(arrow: Vector, limit: F64) -> Vector {
   length = arrow.length()
   if length > limit { arrow * (limit / length) } else { arrow }
 }
+
+pub data Bounds { low: Vector, high: Vector }
+
+pub fn Bounds.of(points: [Vector]) -> Bounds {
+  first = points.first() else Vector.zero()
+  var bounds = Bounds { low: first, high: first }
+  for point in points {
+    bounds = Bounds { low: bounds.low.min(point), high: bounds.high.max(point) }
+  }
+
+  bounds
+}
+
+pub fn Bounds.size(self) -> Vector { @high - @low }
+
+pub fn Bounds.middle(self) -> Vector { @low.mix(@high, 0.5) }

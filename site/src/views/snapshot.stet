@@ -12,9 +12,13 @@ import ./picture { Drawing, Eyes }
 pub view Portrait(snapshot: Snapshot, margin: Int = 50, ...svg) {
   live frame = frame_round(snapshot.face.eyes, margin)
 
+  // A doodle's parts take a while, so they're kept when a better snapshot has the same figure.
+  live figure = snapshot.figure
+  live parts = @figure.parts()
+
   <svg class="snapshot" viewBox="{@frame.x} {@frame.y} {@frame.size} {@frame.size}" ...>
     <rect x={@frame.x} y={@frame.y} width={@frame.size} height={@frame.size} fill="#12587c"/>
-    <Drawing parts={snapshot.figure.parts()}/>
+    <Drawing parts={@parts}/>
     <Eyes
       eyes={snapshot.eyes()}
       pupil_size={snapshot.face.pupil_size}
