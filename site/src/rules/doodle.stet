@@ -1,7 +1,7 @@
 // A figure that the player draws. Its points are on the sketch pad, whose middle is the origin.
 import json { Json }
 import ./drawing { Part, ink, line, patch }
-import ./enclosure { longest_step, outlines_of }
+import ./enclosure { longest_step, outermost, outlines_of }
 import ./plane { Bounds, Vector, vector }
 
 pub const half_width = 280
@@ -61,7 +61,32 @@ pub fn Stroke.extend_to(edit self, point: Vector, room: Int) {
 
 fn Stroke.track(self) -> List<Vector> { @points.map(vector_of) }
 
-pub fn Stroke.parts(self) -> List<Part> { @marks(as_drawn) }
+pub fn Stroke.parts(self) -> List<Part> { @marks(curve_of(@track()), as_drawn) }
+
+// A stroke that's still being drawn. Its fill is worked out again at every move, so it keeps its
+// curve, less the points that have been buried.
+pub type Draft { pub readonly stroke: Stroke, curve: List<Vector> }
+
+pub fn Draft.new(crayon: Crayon, start: Vector) -> Draft {
+  stroke = Stroke(crayon, start)
+  Draft { curve: stroke.track(), stroke }
+}
+
+pub fn Draft.extend_to(edit self, point: Vector, room: Int) {
+  size = @stroke.points.size
+  @stroke.extend_to(point, room)
+  if @stroke.points.size == size or size < 2 { return }
+
+  handle = vector_of(@stroke.points[size - 1])
+  end = handle.mix(vector_of(@stroke.points[size]), 0.5)
+  follow_curve(edit @curve, handle, end)
+  if size % 16 == 0 {
+    thinnest = @stroke.crayon.lines().map(((_, width)) => width).min() else panic("it has a line")
+    @curve = outermost(@curve, thinnest) + [end]
+  }
+}
+
+pub fn Draft.parts(self) -> List<Part> { @stroke.marks(@curve, as_drawn) }
 
 pub fn Doodle.room_left(self) -> Int { most_points - @strokes.sum(stroke => stroke.points.size) }
 
@@ -73,14 +98,16 @@ fn Crayon.lines(self) -> List<(Literal, F64)> {
 // A stroke that comes back to near its start is joined up. Under each of its lines goes all that
 // the line closes off, so a loop has no ink inside it unless only the ink touches. That's settled
 // on the pad, so the picture is the same in any framing.
-fn Stroke.marks(self, framing: Framing) -> List<Part> {
+fn Stroke.marks(self, take curve: List<Vector>, framing: Framing) -> List<Part> {
   track = @track()
   is_joined = ends_near_start(track)
   path = smooth_path(framing.show(track)) + (if is_joined { " Z" } else { "" })
-  course = points_along(track, is_joined)
+  follow_line(edit curve, track[track.size - 1])
+  if is_joined { follow_line(edit curve, track[0]) }
+
   var parts = List<Part>()
   for (color, width) in @crayon.lines() {
-    outlines = outlines_of(course, width).map(outline => straight_path(framing.show(outline)))
+    outlines = outlines_of(curve, width).map(outline => straight_path(framing.show(outline)))
     if not outlines.is_empty() { parts.push(patch(outlines.join(" "), @crayon.color)) }
     parts.push(line(path, color, width * framing.scale))
   }
@@ -103,16 +130,13 @@ fn smooth_path(track: [Vector]) -> Text {
   path + " L {pair(track[track.size - 1])}"
 }
 
-// Close points on the curve that `smooth_path` draws.
-fn points_along(track: [Vector], is_joined: Bool) -> List<Vector> {
-  (first, last) = (track[0], track[track.size - 1])
-  var points: List<Vector> = [first]
+// Close points on the curve that `smooth_path` draws, as far as its last straight piece.
+fn curve_of(track: [Vector]) -> List<Vector> {
+  var points: List<Vector> = [track[0]]
   for i in 2..track.size {
     follow_curve(edit points, track[i - 1], track[i - 1].mix(track[i], 0.5))
   }
 
-  follow_line(edit points, last)
-  if is_joined { follow_line(edit points, first) }
   points
 }
 
@@ -193,5 +217,5 @@ pub fn Doodle.hung_parts(self) -> List<Part> {
     parts.push(line("M {pair(hook)} L {pair(nearest)}", "#cfe0ee", 3.0))
   }
 
-  parts + @strokes.flat_map(stroke => stroke.marks(framing))
+  parts + @strokes.flat_map(stroke => stroke.marks(curve_of(stroke.track()), framing))
 }

@@ -231,11 +231,36 @@ test "a line that just touches itself closes a loop, and one that leaves a gap d
 
 test "a loop stays filled when the stroke goes back round it the other way" {
   there = [(0, 0), (100, 0), (100, 100), (0, 100), (0, 0)]
-  stroke = stroke_round(:red, each(there + there.reversed(), there + there.reversed() + [(-200, 0)]))
+  stroke =
+    stroke_round(:red, each(there + there.reversed(), there + there.reversed() + [(-200, 0)]))
   expect color_at(coats_of(stroke.parts()), vector(50.0, 50.0)) == Crayon.red.color
 }
 
 test "two passes whose outlines meet keep the ink between them" {
   hairpin = stroke_round(:red, [(-200, 0), (100, 0), (100, 20), (0, 20)])
   expect color_at(coats_of(hairpin.parts()), vector(50.0, 10.0)) == ink
+}
+
+test "a stroke that's being drawn looks just as it will when the pointer lifts" (seed: u32) {
+  var dice = random.new(seed)
+  model = scribble(edit dice)
+  track = model.track() + scribble(edit dice).track()
+  var draft = Draft(model.crayon, track[0])
+  for point in track {
+    draft.extend_to(point, 100)
+    expect draft.parts() == draft.stroke.parts()
+  }
+}
+
+test "a stroke that uses all the crayons keeps few enough points to be filled at every move" {
+  var draft = Draft(each(Crayon.red, Crayon.black), Vector.zero())
+  for i in 1..most_points {
+    draft.extend_to(
+      vector((F64(i) * 0.31).cos() * 260.0, (F64(i) * 0.27).sin() * 190.0),
+      most_points,
+    )
+  }
+
+  expect curve_of(draft.stroke.track()).size > 15_000 and draft.curve.size < 1000
+  expect draft.parts() == draft.stroke.parts()
 }

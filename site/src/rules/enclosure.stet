@@ -21,6 +21,15 @@ pub fn outlines_of(line: [Vector], width: F64) -> List<List<Vector>> {
     .filter(outline => area_of(outline) > radius * radius)
 }
 
+// The points that the ball can reach. The rest have no part in an outline at this width or a greater
+// one, however the line goes on.
+pub fn outermost(line: [Vector], width: F64) -> List<Vector> {
+  points = line.map(snapped)
+  var kept = List<Vector>()
+  for number in Set.of(rolled_round(points, ball_radius(width))) { kept.push(points[number]) }
+  kept
+}
+
 fn ball_radius(width: F64) -> F64 { (width + slack) / 2.0 }
 
 // At these places, no two points are exactly a ball's width apart, or too near to tell apart.

@@ -4,12 +4,12 @@ import storage
 import extra/undo
 import widgets/dialog
 import widgets/shortcuts
-import ../rules/doodle { Crayon, Doodle, Stroke, half_height, half_width }
+import ../rules/doodle { Crayon, Doodle, Draft, half_height, half_width }
 import ../rules/plane { Vector, vector }
 import ./picture { Drawing }
 
 // A stroke that's still being drawn, and the pointer that's drawing it.
-data Pen { pointer_id: Int, stroke: Stroke }
+data Pen { pointer_id: Int, draft: Draft }
 
 var crayon = Crayon.yellow
 
@@ -30,20 +30,20 @@ pub view SketchPad(on.hang: Doodle, on.close) {
 
   fn start_stroke(event: PointerEvent) {
     if event.button != 0 or @pen is not none or @doodle.room_left() <= 0 { return }
-    @pen = Pen { pointer_id: event.id, stroke: Stroke(@crayon, point_of(event)) }
+    @pen = Pen { pointer_id: event.id, draft: Draft(@crayon, point_of(event)) }
   }
 
   fn extend_stroke(event: PointerEvent) {
     room = @doodle.room_left()
     if edit @pen is some(pen) and pen.pointer_id == event.id {
-      pen.stroke.extend_to(point_of(event), room)
+      pen.draft.extend_to(point_of(event), room)
     }
   }
 
   fn end_stroke(event: PointerEvent) {
     if @pen?.pointer_id != event.id { return }
     finished = @pen.take() else return
-    save(@sketch, Doodle { strokes: @doodle.strokes + [finished.stroke] })
+    save(@sketch, Doodle { strokes: @doodle.strokes + [finished.draft.stroke] })
   }
 
   fn clear() {
@@ -82,7 +82,7 @@ pub view SketchPad(on.hang: Doodle, on.close) {
       on.pointercancel={end_stroke(event)}
     >
       for i, stroke in @doodle.strokes key i { <Drawing parts={stroke.parts()}/> }
-      if @pen is some(pen) { <Drawing parts={pen.stroke.parts()}/> }
+      if @pen is some(pen) { <Drawing parts={pen.draft.parts()}/> }
     </svg>
     <Crayons/>
     <footer>
