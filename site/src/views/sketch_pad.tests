@@ -27,12 +27,14 @@ test "a doodle is drawn, hung, given eyes and shaken into the album" {
   expect tab.is_disabled("Hang it up")
   tab.click("Green")
   draw(tab, box)
-  path = tab.attribute(css("#pad path:first-child"), "d") else ""
+  path = tab.attribute(css("#pad path:last-child"), "d") else ""
   expect path.starts_with("M -100.0 -70.0 Q 100.0 -70.0 ")
 
   tab.click("Hang it up")
   expect tab.name_of(stage()) == "Your doodle on a spring, with 0 eyes"
-  expect tab.count(css(`#stage path[fill="#7fd97a"]`)) == 1
+
+  // There's a fill under each of the crayon's two lines.
+  expect tab.count(css(`#stage path[fill="#7fd97a"]`)) == 2
 
   tap_at(tab, 300.0, 340.0)
   tap_at(tab, 440.0, 340.0)
@@ -40,7 +42,7 @@ test "a doodle is drawn, hung, given eyes and shaken into the album" {
   wait(2s)
   tab.reload()
   expect tab.name_of(stage()) == "Your doodle on a spring, with 2 eyes"
-  expect tab.count(css(`.cards path[fill="#7fd97a"]`)) >= 2
+  expect tab.count(css(`.cards path[fill="#7fd97a"]`)) >= 4
 }
 
 test "Undo takes back a stroke or a Clear, and closing the pad keeps the drawing" {
