@@ -21,6 +21,12 @@
   --ink: #141b33;
 }
 
+/* The layouts need a window of 35.5 by 20 rem, either way up. So a large font is only followed as
+   far as the window is still that. A media query's rem goes on being the browser's own. */
+:root {
+  font-size: clamp(min(16px, 100%), min(100svmax / 35.5, 100svmin / 20), 100%);
+}
+
 body {
   background: var(--abyss);
 }

@@ -1,10 +1,17 @@
 /* The speech bubbles. They lie over the water, where the stage is 100cqmin square. */
 
 .bubbles {
+  --sound-corner: 3.75rem;
+  --print-width: calc(var(--print-size) + var(--print-inset) + 0.75rem);
+  --print-height: calc(var(--print-size) + var(--print-inset) + 2.5rem);
+
+  /* The text is small enough for a bubble to fit between the Sound button and the print. */
+  --largest-text: calc((100cqw - var(--sound-corner) - var(--print-width)) / 8.75);
+
   position: absolute;
   inset: 0;
   z-index: 1;
-  font-size: min(6.5cqmin, clamp(0.8125rem, 3cqmin, 1.0625rem));
+  font-size: min(6.5cqmin, var(--largest-text), clamp(0.8125rem, 3cqmin, 1.0625rem));
   pointer-events: none;
 }
 
@@ -23,9 +30,6 @@
 
   /* One that's level with the Sound button or the print keeps out of that corner. Multiplying by 999
      turns "it begins above the corner's end" into the corner's whole width. */
-  --sound-corner: 3.75rem;
-  --print-width: calc(var(--print-size) + var(--print-inset) + 0.75rem);
-  --print-height: calc(var(--print-size) + var(--print-inset) + 2.5rem);
   --left-margin: clamp(0.25rem, (var(--sound-corner) - var(--top)) * 999, var(--sound-corner));
   --right-margin: clamp(0.25rem, (var(--print-height) - var(--top)) * 999, var(--print-width));
   --left: clamp(var(--left-margin), var(--wanted-left), 100cqw - var(--right-margin) - var(--width));
@@ -95,6 +99,11 @@
 /* In a wide tank a bubble is out at one side. Each side's lanes begin below its corner if there's
    room, and they can't meet the other side's. */
 @container (width >= 600px) {
+  /* Two fit side by side, even beside the large print, or between the small one and Sound. */
+  .bubbles {
+    --largest-text: calc((100cqw - 11.75rem) / (2 * 9.75));
+  }
+
   .bubbles .bubble {
     --width: calc(8.75em + var(--tail));
     --height: min(100cqmin / var(--lanes) - 1px, 4.375em);

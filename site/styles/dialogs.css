@@ -28,7 +28,8 @@ dialog.close-up {
 
 /* The pad is as wide as it can be while the whole dialog still fits the window's height. */
 dialog.sketch-pad {
-  width: min(42rem, 100vw - 1rem, max(22rem, (100dvh - 18rem) * 4 / 3));
+  --around-pad: 18rem;
+  width: min(42rem, 100vw - 1rem, max(22rem, (100dvh - var(--around-pad)) * 4 / 3));
   max-width: none;
 }
 

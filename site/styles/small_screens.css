@@ -127,14 +127,20 @@
   }
 }
 
+/* Hang it up gets a row of its own, which leaves less height for the pad. */
 @media (width < 35.5rem) {
+  dialog.sketch-pad {
+    --around-pad: 22rem;
+  }
+
   .sketch-pad footer .primary {
     flex-basis: 100%;
   }
 }
 
-/* In a low window the pad takes the whole height, and all that goes with it stands beside it. */
-@media (width >= 35.5rem) and (height < 40rem) {
+/* In a low window the pad takes the whole height, and all that goes with it stands beside it. On its
+   side, 568 pixels is wide enough at any font size, since the text stops growing. */
+@media (width >= 35.5rem) and (height < 40rem), (orientation: landscape) and (width >= 568px) and (height < 40rem) {
   dialog.sketch-pad {
     display: grid;
     grid-template: auto 1fr auto auto / minmax(0, 1fr) 13rem;

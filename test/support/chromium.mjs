@@ -9,7 +9,7 @@ import { setTimeout as sleep } from "node:timers/promises";
 
 export { sleep };
 
-const types = { ".html": "text/html", ".js": "text/javascript", ".css": "text/css", ".svg": "image/svg+xml" };
+const types = { ".html": "text/html", ".js": "text/javascript", ".svg": "image/svg+xml" };
 
 function serve(folder) {
   const server = createServer((request, response) => {

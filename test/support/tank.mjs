@@ -11,7 +11,8 @@ export function coveredByBubbles() {
   const bubbles = all(".bubble");
   const print = all(".latest .photo").some(it => it.getAnimations().length === 0);
   const others = all(`.tank button, .mood, .bubble ${print ? ", .latest .photo, .news" : ""}`);
-  const overlap = (a, b) => a.left < b.right && b.left < a.right && a.top < b.bottom && b.top < a.bottom;
+  const overlap = (a, b) =>
+    a.left < b.right && b.left < a.right && a.top < b.bottom && b.top < a.bottom;
   const covered = others.filter(other => bubbles.some(bubble =>
     bubble !== other && overlap(bubble.getBoundingClientRect(), other.getBoundingClientRect())));
   return { bubbles: bubbles.length, covered: covered.map(it => it.className) };
