@@ -1,14 +1,15 @@
 // What a thick line closes off, by touching or crossing itself.
 //
-// The line is given as close points along its middle. A ball that's as wide as the line fits between
-// two parts of it only where they don't touch. So it's rolled round the outside of the points, and
-// those that it meets make the outline of all that water can't reach.
+// The line is given as close points along its middle. A ball that's as wide as the line fits
+// between two parts of it only where they don't touch. So it's rolled round the outside of the
+// points, and those that it meets make the outline of all that water can't reach.
 import ./plane { Bounds, Vector, vector }
 
 // The points may be this far apart.
 pub const longest_step = 9.0
 
-// The ball is wider by this much, so that it can't slip between the points of parts that just touch.
+// The ball is wider by this much, so that it can't slip between the points of parts that just
+// touch.
 const slack = 1.3
 
 // Each outline goes along the middle of the line, and straight across wherever the line touches.
@@ -21,8 +22,8 @@ pub fn outlines_of(line: [Vector], width: F64) -> List<List<Vector>> {
     .filter(outline => area_of(outline) > radius * radius)
 }
 
-// The points that the ball can reach. The rest have no part in an outline at this width or a greater
-// one, however the line goes on.
+// The points that the ball can reach. The rest have no part in an outline at this width or a
+// greater one, however the line goes on.
 pub fn outermost(line: [Vector], width: F64) -> List<Vector> {
   points = line.map(snapped)
   var kept = List<Vector>()
@@ -111,8 +112,8 @@ fn Grid.cell_at(self, point: Vector) -> Int {
   (place.y.to_int_clamped() + 1) * @columns + place.x.to_int_clamped() + 1
 }
 
-// Cuts off a loop each time that the ball comes back to a point. Where it has only gone out along the
-// line and back, there's nothing to keep.
+// Cuts off a loop each time that the ball comes back to a point. Where it has only gone out along
+// the line and back, there's nothing to keep.
 fn loops_in(met: [Int], point_count: Int) -> List<List<Int>> {
   var loops = List<List<Int>>(), trail = List<Int>(), places = List<Int?>.filled(point_count, none)
   for number in met {

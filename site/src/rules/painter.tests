@@ -1,4 +1,5 @@
-// A slow, plain model of how a browser paints paths, so that a test can ask for the color of a spot.
+// A slow, plain model of how a browser paints paths, so that a test can ask for the color of a
+// spot.
 import ./drawing { Part }
 import ./plane { Vector, vector }
 
@@ -70,7 +71,9 @@ fn Coat.winding_at(self, spot: Vector) -> Int {
       to = run[(i + 1) % run.size]
       if (from.y <= spot.y) == (to.y <= spot.y) { continue }
       crossing = from.mix(to, (spot.y - from.y) / (to.y - from.y))
-      if crossing.x > spot.x { winding += if to.y > from.y { 1 } else { -1 } }
+      if crossing.x > spot.x {
+        winding += if to.y > from.y { 1 } else { -1 }
+      }
     }
   }
 

@@ -28,7 +28,12 @@ pub view Shelf() {
 }
 
 view Choice(figure: Figure) {
-  <button class="plain" class.doodle={figure is :doodle(_)} aria-pressed={stage.figure == figure} on.click={workshop.pick(figure)}>
+  <button
+    class="plain"
+    class.doodle={figure is :doodle(_)}
+    aria-pressed={stage.figure == figure}
+    on.click={workshop.pick(figure)}
+  >
     <svg viewBox="-290 -220 580 420" aria-hidden="true"><Drawing parts={figure.parts()}/></svg>
     {figure.title()}
   </button>
