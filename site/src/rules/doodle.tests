@@ -264,3 +264,16 @@ test "a stroke that uses all the crayons keeps few enough points to be filled at
   expect curve_of(draft.stroke.track()).size > 15_000 and draft.curve.size < 1000
   expect draft.parts() == draft.stroke.parts()
 }
+
+// On a lattice, many points coincide, line up or are equally far from the ball.
+test "a stroke that goes over and over the same few points can still be drawn" (seed: u32) {
+  var dice = random.new(seed)
+  (pitch, count) = (5 + dice.below(24), 2 + dice.below(5))
+  var draft = Draft(if dice.below(2) == 0 { :red } else { :black }, Vector.zero())
+  for _ in 0..dice.below(40) {
+    point = vector(F64(dice.below(count) * pitch), F64(dice.below(count) * pitch))
+    draft.extend_to(point, most_points)
+  }
+
+  expect draft.parts() == draft.stroke.parts()
+}
