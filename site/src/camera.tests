@@ -156,6 +156,20 @@ test "Escape isn't a yes, and a yes empties what's saved too" {
   expect tab.stored(:local, "album") == "[]"
 }
 
+test "after Empty album, even Boredom waits for some motion" {
+  tab = open_tab("/")
+  wait(15s)
+  tab.click("Empty album")
+  tab.click("Empty it")
+  wait(5s)
+  expect tab.texts(css(".mood strong")) == ["Boredom"]
+  expect tab.texts(css(".album-count")) == ["0 of 12 caught"]
+
+  tab.click("Twirl")
+  wait(15s)
+  expect album_of(tab).has("Boredom")
+}
+
 test "a catch doesn't bring back an album that another tab has just emptied" {
   tab = open_with_album([snapshot_of([(100, 0), (-100, 0)], creature: :teapot)])
   expect tab.stored(:local, "album")?.contains("teapot") == true

@@ -1,7 +1,7 @@
 // What a stroke looks like, on the pad and when it's hung.
 import json
 import test_tabs { BrowserTab, css, open_tab }
-import ./helpers { Silence, draw, numbers_in, sockets_in, stick }
+import ./helpers { Silence, draw, hang_after, numbers_in, sockets_in, stick }
 import ./rules/doodle { Crayon }
 import ./rules/drawing { ink }
 import ./rules/painter { Coat, coat_of, color_at, water }
@@ -137,4 +137,20 @@ test "a fish that crosses itself has its body filled, and not the fork of its ta
   expect color_at(hung, body * scale) == Crayon.orange.color and takes_an_eye(tab, body * scale)
   expect color_at(pad, fork) == water and color_at(hung, fork * scale) == water
   expect not takes_an_eye(tab, fork * scale)
+}
+
+test "a loop that's made of several strokes isn't filled" {
+  tab = open_tab("/")
+  corners = [(-100.0, -70.0), (100.0, -70.0), (100.0, 70.0), (-100.0, 70.0)]
+  hang_after(tab, () => for i in 0..4 { draw(tab, [corners[i], corners[(i + 1) % 4]]) })
+  expect not takes_an_eye(tab, Vector.zero())
+  expect tab.has_text(css(".hint"), "Eyes don't stick to water")
+  expect takes_an_eye(tab, vector(250.0, 0.0))
+}
+
+test "the threads that a doodle hangs by take eyes too" {
+  tab = open_tab("/")
+  hang_after(tab, () => for x in [-100.0, 100.0] { draw(tab, [(x, 0.0)]) })
+  expect not takes_an_eye(tab, Vector.zero())
+  expect takes_an_eye(tab, vector(125.0, -35.0))
 }

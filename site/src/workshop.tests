@@ -1,6 +1,6 @@
 import random
 import test_tabs { BrowserTab, css, open_tab, wait }
-import ./helpers { Silence, numbers_in, open_still, sockets_in, stage, tap_at }
+import ./helpers { Silence, chosen_in, numbers_in, open_still, sockets_in, stage, tap_at }
 import ./speaker { Speaker }
 
 with test_tabs, Speaker = Silence {}
@@ -26,6 +26,21 @@ test "a tap on an eye peels that one off, and Undo puts it back" {
   tab.click("Undo")
   expect sockets_in(tab, "#stage") == [[-170.0, -50.0, 38.0], [-77.0, -62.0, 47.0]]
   expect tab.is_disabled("Undo")
+}
+
+test "Undo goes back 100 steps, and no further" {
+  set_time_limit(120s)
+  tab = open_tab("/")
+  for i in 0..101 {
+    tab.click(if i % 2 == 0 { "Beady" } else { "Huge" })
+  }
+
+  for _ in 0..100 {
+    expect tab.is_enabled("Undo")
+    tab.click("Undo")
+  }
+
+  expect tab.is_disabled("Undo") and chosen_in(tab) == "Beady"
 }
 
 test "a tap in the water sticks nothing on, and says why for a while" {

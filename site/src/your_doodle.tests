@@ -60,6 +60,26 @@ test "Your doodle comes with the first one that's hung, and goes if that's undon
   expect not has_choice(tab)
 }
 
+test "Undo goes back through the first doodle's steps, and only the last takes it off the shelf" {
+  tab = open_tab("/")
+  hang_after(tab, () => draw(tab, box))
+  for button in ["Add an eye", "Toast", "Your doodle"] { tab.click(button) }
+  for shown in [
+    "Toast on a spring, with 0 eyes",
+    "Your doodle on a spring, with 1 eye",
+    "Your doodle on a spring, with 0 eyes",
+    "Barreleye on a spring, with 2 eyes",
+  ] {
+    expect has_choice(tab)
+    tab.click("Undo")
+    expect tab.name_of(stage()) == shown
+  }
+
+  expect not has_choice(tab)
+  tab.reload()
+  expect not has_choice(tab)
+}
+
 test "a tab that has missed a newer doodle picks that one, and doesn't replace it" {
   (tab, elsewhere) = (open_tab("/"), open_tab("/", browser: "another"))
   for it in [tab, elsewhere] { hang_after(it, () => draw(it, box)) }

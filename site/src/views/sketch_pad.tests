@@ -61,6 +61,17 @@ test "Undo takes back a stroke or a Clear, and closing the pad keeps the drawing
   expect stroke_count(tab) == 1
 }
 
+test "with no room to save, a drawing lasts only until the pad is closed" {
+  tab = open_tab("/")
+  tab.set_storage_full(true)
+  tab.click("Draw your own")
+  draw(tab, box)
+  expect stroke_count(tab) == 1
+  tab.click("Close")
+  tab.click("Draw your own")
+  expect stroke_count(tab) == 0
+}
+
 test "a stroke that runs off the pad stops at its edge, and doesn't close it" {
   tab = open_pad()
   draw(tab, [(0.0, 0.0), (480.0, 0.0)])
