@@ -4,8 +4,8 @@ export function boxOf(selector) {
   return document.querySelector(selector).getBoundingClientRect().toJSON();
 }
 
-// What the bubbles are over, of the things that rule 9 keeps them off. The print is left out while
-// it pops up.
+// What the bubbles are over, of the things that README.md's rule 10 keeps them off. The print is
+// left out while it pops up.
 export function coveredByBubbles() {
   const all = selector => [...document.querySelectorAll(selector)];
   const bubbles = all(".bubble");
