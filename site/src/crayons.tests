@@ -1,11 +1,11 @@
 // What a stroke looks like, on the pad and when it's hung.
-import json
 import test_tabs { BrowserTab, css, open_tab }
-import ./helpers { Silence, draw, hang_after, numbers_in, sockets_in, stick }
+import ./helpers { Silence, draw, hang_after, open_pad, put_on_pad, sockets_in, stick }
 import ./rules/doodle { Crayon }
 import ./rules/drawing { ink }
 import ./rules/painter { Coat, coat_of, color_at, water }
 import ./rules/plane { Vector, direction, vector }
+import ./rules/sketches { box }
 import ./speaker { Speaker }
 
 with test_tabs, Speaker = Silence {}
@@ -35,16 +35,11 @@ fn passes(count: Int, reach: Int, apart: Int) -> List<Vector> {
   through(corners)
 }
 
-// Opens the pad with one stroke on it. Drawing each point with the pointer would be slow.
+// Opens the pad with one stroke on it.
 fn pad_with(crayon: Crayon, track: [Vector]) -> BrowserTab {
   points = track.map(it => (it.x.round().to_int_clamped(), it.y.round().to_int_clamped()))
-  tab = open_tab("/")
-  tab.click("Draw your own")
-  tab.store(
-    :local,
-    "sketch",
-    json.fill(`{"strokes":[{"crayon":?,"points":?}]}`, crayon.name, points),
-  )
+  tab = open_pad()
+  put_on_pad(tab, [points], crayon)
   tab
 }
 
@@ -141,8 +136,7 @@ test "a fish that crosses itself has its body filled, and not the fork of its ta
 
 test "a loop that's made of several strokes isn't filled" {
   tab = open_tab("/")
-  corners = [(-100.0, -70.0), (100.0, -70.0), (100.0, 70.0), (-100.0, 70.0)]
-  hang_after(tab, () => for i in 0..4 { draw(tab, [corners[i], corners[(i + 1) % 4]]) })
+  hang_after(tab, () => for i in 0..4 { draw(tab, [box[i], box[(i + 1) % 4]]) })
   expect not takes_an_eye(tab, Vector.zero())
   expect tab.has_text(css(".hint"), "Eyes don't stick to water")
   expect takes_an_eye(tab, vector(250.0, 0.0))
@@ -150,7 +144,7 @@ test "a loop that's made of several strokes isn't filled" {
 
 test "the threads that a doodle hangs by take eyes too" {
   tab = open_tab("/")
-  hang_after(tab, () => for x in [-100.0, 100.0] { draw(tab, [(x, 0.0)]) })
+  hang_after(tab, () => for x in [-100, 100] { draw(tab, [(x, 0)]) })
   expect not takes_an_eye(tab, Vector.zero())
   expect takes_an_eye(tab, vector(125.0, -35.0))
 }

@@ -2,7 +2,9 @@
 import json
 import test_tabs { BrowserTab, css, open_blank_tab, open_tab, wait }
 import ./rules/design { Design }
+import ./rules/doodle { Crayon }
 import ./rules/plane { turned, vector }
+import ./rules/sketches { saved_sketch }
 import ./rules/snapshot { Snapshot }
 import ./speaker { Speaker }
 
@@ -117,10 +119,21 @@ pub fn sockets_in(tab: BrowserTab, picture: Str) -> List<List<F64>> {
   })
 }
 
+pub fn open_pad() -> BrowserTab {
+  tab = open_tab("/")
+  tab.click("Draw your own")
+  tab
+}
+
+// Replaces the sketch, as another tab would. It's much quicker than drawing each point.
+pub fn put_on_pad(tab: BrowserTab, strokes: [List<(Int, Int)>], crayon: Crayon = :red) {
+  tab.store(:local, "sketch", saved_sketch(strokes, crayon))
+}
+
 // Draws a stroke on the sketch pad, which has to be open.
-pub fn draw(tab: BrowserTab, points: [(F64, F64)]) {
+pub fn draw(tab: BrowserTab, points: [(Int, Int)]) {
   for i, (x, y) in points {
-    tab.point_at(css("#pad"), x, y)
+    tab.point_at(css("#pad"), F64(x), F64(y))
     if i == 0 { tab.pointer_down() }
   }
 
@@ -133,5 +146,3 @@ pub fn hang_after(tab: BrowserTab, work: fn()) {
   work()
   tab.click("Hang it up")
 }
-
-pub const box = [(-100.0, -70.0), (100.0, -70.0), (100.0, 70.0), (-100.0, 70.0), (-100.0, -60.0)]

@@ -2,7 +2,7 @@
 import json
 import random
 import test_tabs { BoundingBox, BrowserTab, css, open_blank_tab, wait }
-import ./helpers { Pose, Silence, pose_of, stage }
+import ./helpers { Pose, Silence, pose_of, put_on_pad, stage }
 import ./rules/doodle { most_points }
 import ./rules/plane { Vector, vector }
 import ./rules/poses { toast_of }
@@ -91,8 +91,7 @@ test "in any window, the pad and all that goes with it show at once, with either
   tab = open_on(has_touch: true)
   tab.click("Draw your own")
   if each(false, true) {
-    points = json.encode(List.filled(most_points, (0, 0)))
-    tab.store(:local, "sketch", `{"strokes":[{"crayon":"red","points":` + points + "}]}")
+    put_on_pad(tab, [List.filled(most_points, (0, 0))])
     expect tab.has_text(css("dialog"), "The crayons have run out.")
   }
 

@@ -2,7 +2,8 @@
 import json
 import random
 import test_tabs { BrowserTab, css, open_blank_tab, open_tab, wait }
-import ./helpers { Silence, box, chosen_in, draw, hang_after, sockets_in, stage, stick }
+import ./helpers { Silence, chosen_in, draw, hang_after, put_on_pad, sockets_in, stage, stick }
+import ./rules/sketches { box, triangle }
 import ./speaker { Speaker }
 
 with test_tabs, Speaker = Silence {}
@@ -24,8 +25,8 @@ fn add_eyes(tab: BrowserTab, count: Int) -> List<List<F64>> {
 
 // These make the box hang half as large.
 fn add_dots(tab: BrowserTab) {
-  draw(tab, [(-200.0, -140.0)])
-  draw(tab, [(200.0, 140.0)])
+  draw(tab, [(-200, -140)])
+  draw(tab, [(200, 140)])
 }
 
 test "each creature has its own eyes after a reload, and Peel all off bares only one" {
@@ -114,7 +115,7 @@ test "a new doodle is bare, and Undo brings back the one that it replaced" {
   tab.click("Toast")
   hang_after(tab, () => {
     tab.click("Clear")
-    draw(tab, [(0.0, -90.0), (120.0, 80.0), (-120.0, 80.0), (-5.0, -80.0)])
+    draw(tab, triangle)
   })
 
   expect tab.name_of(stage()) == "Your doodle on a spring, with 0 eyes"
@@ -175,12 +176,10 @@ fn Memory.size_now(self) -> Text { @sizes.get(@owner()) else "Usual" }
 
 // The box with a nose is the box changed, at the same size. The flag is another doodle.
 table Sketch | doodle: Str | strokes: List<List<(Int, Int)>> {
-  plain_box  | "box"       | [corners]
-  with_nose  | "box"       | [corners, [(0, 0), (0, 20)]]
+  plain_box  | "box"       | [box]
+  with_nose  | "box"       | [box, [(0, 0), (0, 20)]]
   flag       | "flag"      | [[(0, 0), (200, 60), (0, 120), (0, 10)]]
 }
-
-const corners: List<(Int, Int)> = [(-100, -70), (100, -70), (100, 70), (-100, 70), (-100, -60)]
 
 type Step =
   | pick(Text)
@@ -194,8 +193,7 @@ type Step =
   | switch_tabs
 
 fn hang_sketch(tab: BrowserTab, sketch: Sketch) {
-  strokes = sketch.strokes.map(points => json.fill(`{"crayon":"red","points":?}`, points))
-  tab.store(:local, "sketch", `{"strokes":[` + strokes.join(",") + "]}")
+  put_on_pad(tab, sketch.strokes)
   hang_after(tab, () => {})
 }
 

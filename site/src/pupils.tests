@@ -2,10 +2,11 @@
 import json
 import test_tabs { BrowserTab, becomes_true, css, open_blank_tab, open_tab, wait }
 import ./helpers {
-  Silence, album_of, box, chosen_in, draw, hang_after, numbers_in, open_posed, percent_in, pose_of,
+  Silence, album_of, chosen_in, draw, hang_after, numbers_in, open_posed, percent_in, pose_of,
   pupil_radii_in, pupils_in, sockets_in, stage, stick,
 }
 import ./rules/poses { pair_of, toast_of, two_moods }
+import ./rules/sketches { box, triangle }
 import ./speaker { Speaker }
 
 with test_tabs, Speaker = Silence {}
@@ -144,14 +145,14 @@ test "a changed doodle keeps its size, a new one is Usual, and Undo brings the o
   for _ in 0..eye_count { tab.click("Add an eye") }
   tab.click("Beady")
 
-  hang_after(tab, () => draw(tab, [(0.0, 0.0), (0.0, 20.0)]))
+  hang_after(tab, () => draw(tab, [(0, 0), (0, 20)]))
   beady = List.filled(eye_count, 12.0)
   expect chosen_in(tab) == "Beady" and pupil_radii_in(tab, "#stage") == beady
   paths = tab.count(css("#stage .drawing path"))
 
   hang_after(tab, () => {
     tab.click("Clear")
-    draw(tab, [(0.0, -90.0), (120.0, 80.0), (-120.0, 80.0), (-5.0, -80.0)])
+    draw(tab, triangle)
   })
 
   expect chosen_in(tab) == "Usual"

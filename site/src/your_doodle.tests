@@ -1,6 +1,7 @@
 // The doodle that was last hung can be picked, as a creature can.
 import test_tabs { BrowserTab, css, open_blank_tab, open_tab, wait }
-import ./helpers { Silence, album_of, box, chosen_in, draw, hang_after, sockets_in, stage }
+import ./helpers { Silence, album_of, chosen_in, draw, hang_after, sockets_in, stage }
+import ./rules/sketches { box }
 import ./speaker { Speaker }
 
 with test_tabs, Speaker = Silence {}
@@ -14,7 +15,7 @@ fn path_in(tab: BrowserTab, picture: Str) -> Text? {
 fn hang_a_line(tab: BrowserTab) {
   hang_after(tab, () => {
     tab.click("Clear")
-    draw(tab, [(-50.0, 0.0), (50.0, 30.0)])
+    draw(tab, [(-50, 0), (50, 30)])
   })
 }
 

@@ -1,16 +1,10 @@
-import json
-
-fn doodle_of(strokes: List<List<(Int, Int)>>) -> Doodle {
-  texts = strokes.map(points => json.fill(`{"crayon":"red","points":?}`, points))
-  json.decode<Doodle>(`{"strokes":[` + texts.join(",") + "]}")
-}
+import ./sketches { box, doodle_of }
 
 fn face_of(eyes: [(Int, Int, Int)]) -> Crowd {
   Crowd(eyes.map(((x, y, radius)) => Socket { x, y, radius }))
 }
 
-// It hangs 2.5 times as large as it's drawn, and with the dots, 1.25 times.
-const box: List<(Int, Int)> = [(-100, -70), (100, -70), (100, 70), (-100, 70), (-100, -60)]
+// The box hangs 2.5 times as large as it's drawn, and with the dots, 1.25 times.
 const plain = doodle_of([box])
 const dotted = doodle_of([box, [(-200, -140)], [(200, 140)]])
 

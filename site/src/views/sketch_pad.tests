@@ -1,22 +1,17 @@
 import json
 import random
 import test_tabs { BrowserTab, css, open_tab, wait }
-import ../helpers { Silence, box, draw, numbers_in, stage, tap_at }
+import ../helpers { Silence, draw, numbers_in, open_pad, put_on_pad, stage, tap_at }
 import ../rules/design { Design }
 import ../rules/doodle { most_points }
 import ../rules/eye { Socket }
 import ../rules/crowd { Crowd }
 import ../rules/figure { Creature }
+import ../rules/sketches { box, doodle_of }
 import ../rules/wardrobe { first_wardrobe }
 import ../speaker { Speaker }
 
 with test_tabs, Speaker = Silence {}
-
-fn open_pad() -> BrowserTab {
-  tab = open_tab("/")
-  tab.click("Draw your own")
-  tab
-}
 
 fn stroke_count(tab: BrowserTab) -> Int { tab.count(css("#pad .drawing")) }
 
@@ -48,7 +43,7 @@ test "a doodle is drawn, hung, given eyes and shaken into the album" {
 test "Undo takes back a stroke or a Clear, and closing the pad keeps the drawing" {
   tab = open_pad()
   draw(tab, box)
-  draw(tab, [(0.0, 0.0)])
+  draw(tab, [(0, 0)])
   tab.click("Clear")
   expect stroke_count(tab) == 0
   tab.click(pad_undo())
@@ -74,7 +69,7 @@ test "with no room to save, a drawing lasts only until the pad is closed" {
 
 test "a stroke that runs off the pad stops at its edge, and doesn't close it" {
   tab = open_pad()
-  draw(tab, [(0.0, 0.0), (480.0, 0.0)])
+  draw(tab, [(0, 0), (480, 0)])
   expect tab.attribute(css("#pad path:first-child"), "d") == "M 0.0 0.0 L 280.0 0.0"
 }
 
@@ -89,27 +84,26 @@ test "a second finger doesn't scribble, and an interrupted stroke is kept" {
   expect tab.attribute(css("#pad path:first-child"), "d") == "M -100.0 0.0 L -100.0 0.0"
 }
 
+fn staircase(size: Int) -> List<(Int, Int)> { List.filled_by(size, i => (i % 200, i / 20)) }
+
 test "the pad says when the crayons have run out, and takes no more" {
   tab = open_pad()
-  points = json.encode(List.filled_by(most_points, i => (i % 200, i / 20)))
-  tab.store(:local, "sketch", `{"strokes":[{"crayon":"red","points":` + points + "}]}")
+  put_on_pad(tab, [staircase(most_points)])
   draw(tab, box)
   expect stroke_count(tab) == 1 and tab.has_text(css("dialog"), "The crayons have run out.")
 }
 
-fn spiral_sketch(size: Int) -> Text {
-  spiral = List.filled_by(size, i => {
+fn spiral(size: Int) -> List<(Int, Int)> {
+  List.filled_by(size, i => {
     (angle, radius) = (F64(i) * 0.04, 200.0 - F64(i) * 0.01)
     ((angle.cos() * radius).to_int_clamped(), (angle.sin() * radius).to_int_clamped())
   })
-
-  `{"strokes":[{"crayon":"red","points":` + json.encode(spiral) + "}]}"
 }
 
 test "the largest doodle, with every eye on it, is shaken into an album that fits in storage" {
   set_time_limit(120s)
   tab = open_pad()
-  tab.store(:local, "sketch", spiral_sketch(most_points))
+  put_on_pad(tab, [spiral(most_points)])
   tab.click("Hang it up")
   tab.type("Size of the next eye", "20")
   for _ in 0..30 { tab.click("Add an eye") }
@@ -125,15 +119,15 @@ test "thirty eyes follow the largest doodle, and the other figures keep theirs" 
   set_time_limit(120s)
   crowd =
     Crowd(List.filled_by(30, i => Socket { x: i % 6 * 40 - 100, y: i / 6 * 40 - 80, radius: 20 }))
-  sketch = spiral_sketch(most_points - 1)
+  stroke = spiral(most_points - 1)
   var wardrobe = first_wardrobe
-  wardrobe.hang(Design { figure: :doodle(json.decode<Doodle>(sketch)), crowd })
+  wardrobe.hang(Design { figure: :doodle(doodle_of([stroke])), crowd })
   for creature in Creature.all { wardrobe.hang(Design { figure: :creature(creature), crowd }) }
 
   tab = open_pad()
   tab.store(:local, "design", json.encode(wardrobe))
-  tab.store(:local, "sketch", sketch)
-  draw(tab, [(270.0, 205.0)])
+  put_on_pad(tab, [stroke])
+  draw(tab, [(270, 205)])
   tab.click("Hang it up")
   tab.reload()
   expect tab.name_of(stage()) == "Your doodle on a spring, with 30 eyes"
@@ -158,8 +152,7 @@ test "a drawing that was cleared by mistake can be got back after the pad has be
 
 test "when the pad says to undo a stroke, that can be done, even on a later visit" {
   tab = open_pad()
-  points = json.encode(List.filled_by(most_points - 1, i => (i % 200, i / 20)))
-  tab.store(:local, "sketch", `{"strokes":[{"crayon":"red","points":` + points + "}]}")
+  put_on_pad(tab, [staircase(most_points - 1)])
   draw(tab, box)
   tab.reload()
   tab.click("Draw your own")
@@ -185,7 +178,7 @@ test "Undo goes back through every stroke, and every Clear of this visit" {
   for turn in 0..50 {
     match steps[dice.below(steps.size)] {
       :dot => {
-        draw(tab, [(F64(turn * 4), 0.0)])
+        draw(tab, [(turn * 4, 0)])
         earlier.push(dots)
         dots.push(F64(turn * 4))
       }
