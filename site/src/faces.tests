@@ -1,18 +1,14 @@
 // Many eyes make many faces.
 import json
-import test_tabs { BrowserTab, becomes_true, css, open_tab, wait }
-import ./helpers { Silence, album_of, numbers_in, open_posed, pupils_in, sockets_in, stick }
-import ./rules/poses { five_moods, snapshot_of, toast_of, two_moods }
+import test_tabs { BrowserTab, becomes_true, css, wait }
+import ./helpers {
+  Silence, album_of, cards_in, numbers_in, open_posed, pupils_in, sockets_in, stick, toast_with,
+}
+import ./old_saves { old_design, old_eyes }
+import ./rules/poses { five_moods, snapshot_of, spots, toast_of, two_moods }
 import ./speaker { Speaker }
 
 with test_tabs, Speaker = Silence {}
-
-fn toast_with(spots: [(F64, F64)]) -> BrowserTab {
-  tab = open_tab("/")
-  tab.click("Toast")
-  for (x, y) in spots { stick(tab, x, y, 30) }
-  tab
-}
 
 fn count_in(tab: BrowserTab) -> Text { tab.texts(css(".eye-count"))[0] }
 
@@ -67,10 +63,6 @@ test "four eyes in a box are an upper face and a lower one" {
 test "a column of eyes is one face, which isn't counted or marked" {
   tab = toast_with([(0.0, -105.0), (0.0, -35.0), (0.0, 35.0), (0.0, 105.0)])
   expect count_in(tab) == "4 of 30" and ties_in(tab) == []
-}
-
-fn cards_in(tab: BrowserTab) -> List<Text> {
-  album_of(tab).map((name, strength) => "{name} {strength}")
 }
 
 test "each face is named by itself, and the line and the print give the strongest" {
@@ -147,23 +139,13 @@ test "a snapshot is framed on its face with the rest faded, and stays so when an
   expect becomes_true(10s, () => tab.downloads().size == 1)
 }
 
-// A, B, C and D as the version before crowds saved them, with each pupil this far to the right.
-fn old_snapshot(offsets: [F64]) -> Text {
-  spots = [(-100, -80), (-30, -80), (30, 40), (100, 40)]
-  eyes = List.filled_by(4, i => {
-    json.fill(
-      `{"socket":{"x":?,"y":?,"radius":30},"pupil":{"place":{"x":?,"y":0},"roll":0}}`,
-      spots[i].0,
-      spots[i].1,
-      offsets[i] * 0.4799,
-    )
+// Vacancy and Suspicion on A, B, C and D, as the version before crowds saved them.
+fn old_album() -> Text {
+  snapshots = [[-1.0, -1.0, 1.0, 1.0], [-1.0, -1.0, -1.0, -0.8]].map(shares => {
+    old_design("toast", old_eyes(spots, 30, shares.map(share => (share * 0.4799, 0.0))))
   })
 
-  `{"figure":{"creature":"toast"},"face":{"eyes":[` + eyes.join(",") + "]}}"
-}
-
-fn old_album() -> Text {
-  "[{old_snapshot([-1.0, -1.0, 1.0, 1.0])},{old_snapshot([-1.0, -1.0, -1.0, -0.8])}]"
+  "[{snapshots.join(",")}]"
 }
 
 test "a snapshot from before crowds is one face, also once the album has been saved again" {

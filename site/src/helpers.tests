@@ -40,6 +40,11 @@ pub fn album_of(tab: BrowserTab) -> Map<Text, Int> {
   Map.of(List.filled_by(names.size, i => i), i => (names[i], percent_in(strengths[i])))
 }
 
+// The same, as in "Boredom 99".
+pub fn cards_in(tab: BrowserTab) -> List<Text> {
+  album_of(tab).map((name, strength) => "{name} {strength}")
+}
+
 pub fn percent_in(text: Str) -> Int {
   text.replace("%", "").to_int() else panic("not a percentage")
 }
@@ -110,6 +115,14 @@ pub fn stick(tab: BrowserTab, x: F64, y: F64, size: Int) {
   pose = pose_of(tab)
   offset = turned(vector(x, y), pose.degrees.to_radians())
   tap_at(tab, pose.x + offset.x, pose.y + offset.y)
+}
+
+// Opens the page, picks Toast, and sticks an eye on each of these spots.
+pub fn toast_with(spots: [(F64, F64)], size: Int = 30) -> BrowserTab {
+  tab = open_tab("/")
+  tab.click("Toast")
+  for (x, y) in spots { stick(tab, x, y, size) }
+  tab
 }
 
 // Each eye's x, y and radius on the figure.

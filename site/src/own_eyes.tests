@@ -1,8 +1,8 @@
 // Each figure keeps its own eyes.
-import json
 import random
 import test_tabs { BrowserTab, css, open_blank_tab, open_tab, wait }
 import ./helpers { Silence, chosen_in, draw, hang_after, put_on_pad, sockets_in, stage, stick }
+import ./old_saves { old_design, old_eyes }
 import ./rules/sketches { box, triangle }
 import ./speaker { Speaker }
 
@@ -74,15 +74,7 @@ test "a creature has the same eyes in every tab" {
 
 test "a toy that was saved with just one figure opens with its eyes, and the others bare" {
   sockets = [(-43, -16), (43, -16), (-85, -86), (1, -86), (-113, 26)]
-  eyes = sockets.map(((x, y)) => {
-    json.fill(
-      `{"socket":{"x":?,"y":?,"radius":40},"pupil":{"place":{"x":0,"y":0.4799},"roll":0}}`,
-      x,
-      y,
-    )
-  })
-
-  toy = `{"figure":{"creature":"teapot"},"face":{"eyes":[` + eyes.join(",") + "]}}"
+  toy = old_design("teapot", old_eyes(sockets, 40, List.filled(5, (0.0, 0.4799))))
   tab = open_blank_tab()
   tab.store(:local, "design", toy)
   tab.store(:local, "album", "[{toy}]")

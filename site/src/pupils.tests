@@ -3,25 +3,16 @@ import json
 import test_tabs { BrowserTab, becomes_true, css, open_blank_tab, open_tab, wait }
 import ./helpers {
   Silence, album_of, chosen_in, draw, hang_after, numbers_in, open_posed, percent_in, pose_of,
-  pupil_radii_in, pupils_in, sockets_in, stage, stick,
+  pupil_radii_in, pupils_in, sockets_in, stage, stick, toast_with,
 }
+import ./old_saves { old_design, old_eyes }
 import ./rules/poses { pair_of, toast_of, two_moods }
 import ./rules/sketches { box, triangle }
 import ./speaker { Speaker }
 
 with test_tabs, Speaker = Silence {}
 
-fn bare_toast() -> BrowserTab {
-  tab = open_tab("/")
-  tab.click("Toast")
-  tab
-}
-
-fn toast_with_pair() -> BrowserTab {
-  tab = bare_toast()
-  for x in [-50.0, 50.0] { stick(tab, x, -40.0, 40) }
-  tab
-}
+const pair = [(-50.0, -40.0), (50.0, -40.0)]
 
 // Whether both of the pair's pupils have their middles this far from their eyes' middles.
 fn are_both_out_by(tab: BrowserTab, distance: F64) -> Bool {
@@ -29,7 +20,7 @@ fn are_both_out_by(tab: BrowserTab, distance: F64) -> Bool {
 }
 
 test "pupils that are made Beady shrink where they are, and then drop to the rim" {
-  tab = toast_with_pair()
+  tab = toast_with(pair, size: 40)
   wait(12s)
   expect chosen_in(tab) == "Usual" and pupil_radii_in(tab, "#stage") == [20.8, 20.8]
 
@@ -45,7 +36,7 @@ test "pupils that are made Beady shrink where they are, and then drop to the rim
 }
 
 test "the sample, the title and eyes that are stuck on later have the size that was chosen" {
-  tab = bare_toast()
+  tab = toast_with([])
   tab.click("Huge")
   expect pupil_radii_in(tab, ".sizer") == [30.0]
   expect pupil_radii_in(tab, ".masthead") == [37.5, 37.5]
@@ -55,14 +46,14 @@ test "the sample, the title and eyes that are stuck on later have the size that 
 }
 
 test "a new eye isn't a Shock for nothing, whatever its pupil's size" {
-  tab = bare_toast()
+  tab = toast_with([])
   tab.click(each("Beady", "Usual", "Huge"))
   tab.click("Add an eye")
   expect tab.texts(css(".mood")) == ["Inscrutable"] and tab.is_visible("Shock, not caught yet")
 }
 
 test "choosing is one step of Undo, and choosing what's set is none" {
-  tab = bare_toast()
+  tab = toast_with([])
   for size in ["Huge", "Beady", "Beady"] { tab.click(size) }
   tab.click("Undo")
   expect chosen_in(tab) == "Huge"
@@ -82,7 +73,7 @@ test "choosing clears the bubbles, unless it's what's set" {
 }
 
 test "pupils change at once during a Shake, which goes on" {
-  tab = bare_toast()
+  tab = toast_with([])
   for _ in 0..2 { tab.click("Add an eye") }
   tab.click("Shake")
   for _ in 0..4 {
@@ -118,7 +109,7 @@ test "the pupils can be chosen from the keyboard" {
 }
 
 test "a figure keeps its own size, after a reload, in a second tab and while it's bare" {
-  tab = toast_with_pair()
+  tab = toast_with(pair, size: 40)
   tab.click("Beady")
   tab.click("Teapot")
   expect chosen_in(tab) == "Usual"
@@ -214,26 +205,15 @@ test "choosing a size leaves a snapshot alone, even one that it ties with" {
   expect shows_beady(tab, ".cards .boredom", [(0.0, 28.0), (0.0, 28.0)])
 }
 
-// Eyes as the version before sizes saved them, in a row, with each pupil this far to the right.
-fn old_eyes(offsets: [F64]) -> Text {
-  eyes = List.filled_by(offsets.size, i => {
-    json.fill(
-      `{"socket":{"x":?,"y":-40,"radius":30},"pupil":{"place":{"x":?,"y":0},"roll":0}}`,
-      i * 70 - 105,
-      offsets[i],
-    )
-  })
-
-  `{"eyes":[` + eyes.join(",") + "]}"
-}
-
 test "a toy and an album that were saved before there were sizes are Usual, and as they were" {
-  (face, crowd) = (old_eyes([0.4799, -0.432]), old_eyes([0.4799, -0.432, 0.2, 0.1]))
-  put_away = `"put_away":[{"figure":{"creature":"octopus"},"face":` + face + "}]"
-  album = `[{"figure":{"creature":"toast"},"face":` + face + `,"crowd":` + crowd + "}]"
+  row = [(-105, -40), (-35, -40), (35, -40), (105, -40)]
+  places = [(0.4799, 0.0), (-0.432, 0.0), (0.2, 0.0), (0.1, 0.0)]
+  (face, crowd) = (old_eyes(row, 30, places[..2]), old_eyes(row, 30, places))
+  toy = old_design("toast", crowd, [`"put_away":[` + old_design("octopus", face) + "]"])
+  snapshot = old_design("toast", face, [`"crowd":` + crowd])
   tab = open_blank_tab()
-  tab.store(:local, "design", `{"figure":{"creature":"toast"},"face":` + crowd + ",{put_away}}")
-  tab.store(:local, "album", album)
+  tab.store(:local, "design", toy)
+  tab.store(:local, "album", "[{snapshot}]")
   tab.visit("/")
   for (creature, eye_count) in [("Toast", 4), ("Octopus", 2), ("Teapot", 0)] {
     tab.click(creature)
@@ -246,7 +226,7 @@ test "a toy and an album that were saved before there were sizes are Usual, and 
   tab.click("Add an eye")
   for _ in 0..2 {
     expect album_of(tab).get("Focus") == 90
-    expect pupils_in(tab, ".cards .focus") == [(0.4799, 0.0), (-0.432, 0.0), (0.2, 0.0), (0.1, 0.0)]
+    expect pupils_in(tab, ".cards .focus") == places
     expect pupil_radii_in(tab, ".cards .focus") == List.filled(4, 15.6)
     expect numbers_in(tab, ".cards .focus svg", "viewBox") == [-185.0, -139.0, 230.0, 230.0]
     wait(3s)

@@ -1,6 +1,6 @@
 // The doodle that was last hung can be picked, as a creature can.
 import test_tabs { BrowserTab, css, open_blank_tab, open_tab, wait }
-import ./helpers { Silence, album_of, chosen_in, draw, hang_after, sockets_in, stage }
+import ./helpers { Silence, cards_in, chosen_in, draw, hang_after, sockets_in, stage }
 import ./rules/sketches { box }
 import ./speaker { Speaker }
 
@@ -106,8 +106,7 @@ test "a doodle that was saved before it could be picked has its eyes and its car
   tab.visit("/")
   wait(1s)
   expect tab.name_of(stage()) == "Toast on a spring, with 0 eyes"
-  expect album_of(tab).map((name, strength) => "{name} {strength}")
-    == ["Guilt 76", "Exasperation 87", "Delirium 90"]
+  expect cards_in(tab) == ["Guilt 76", "Exasperation 87", "Delirium 90"]
 
   tab.click("Your doodle")
   expect sockets_in(tab, "#stage")

@@ -43,7 +43,7 @@ test "a face's place in the list goes by its oldest eye, even if that was left o
   expect faces_at([(0, 140), (0, -100), (30, -100), (0, 100), (30, 100)]) == "ADE BC"
 }
 
-// The rule, in the ticket's words.
+// A slow, plain model of README.md's rule 8.
 fn model(spots: [(Int, Int)]) -> List<List<Int>> {
   var candidates = List<(Int, Int, Int)>()
   for i, a in spots {

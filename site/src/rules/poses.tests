@@ -29,8 +29,8 @@ pub fn snapshot_of(looks: [(Int, Int)], creature: Creature = :toast) -> Snapshot
   json.decode<Snapshot>(json.encode(design_of(row_of(looks), creature)))
 }
 
-// The ticket's A, B, C and D, which make two faces. Three more fit round them.
-const spots = [
+// Spots on Toast, where each two make a face. Tests call the first four eyes A, B, C and D.
+pub const spots = [
   (-100, -80), (-30, -80), (30, 40), (100, 40), (45, -80), (115, -80), (-115, 40), (-45, 40),
   (-35, 130), (35, 130),
 ]
