@@ -1,5 +1,5 @@
 #!/usr/bin/env node
-// Plays with the toy in small windows, with the browser's font set large.
+// Clicks and shakes the toy in real time, in a few small windows, with the browser's font set large.
 import assert from "node:assert/strict";
 import { test } from "node:test";
 import { sleep, withTab } from "./support/chromium.mjs";

@@ -1,5 +1,6 @@
 #!/usr/bin/env node
-// Checks the layout at font sizes from 16 to 24, in windows from 568 by 320 or 320 by 568 up.
+// Measures a page that's held still, at font sizes from 16 to 24, in many windows from 568 by 320 or
+// 320 by 568 up.
 import assert from "node:assert/strict";
 import { test } from "node:test";
 import { sleep, withTab } from "./support/chromium.mjs";
