@@ -1,7 +1,9 @@
 // A figure that the player draws. Its points are on the sketch pad, whose middle is the origin.
 import json { Json }
-import ./drawing { Part, ink, line, patch }
-import ./enclosure { longest_step, outermost, outlines_of }
+import ./curve { Curve }
+import ./drawing { Part, ink, line, patch, point_text, polygon }
+import ./enclosure { outlines_of }
+import ./framing { Framing, as_drawn }
 import ./plane { Bounds, Vector, vector }
 
 pub const half_width = 280
@@ -61,32 +63,33 @@ pub fn Stroke.extend_to(edit self, point: Vector, room: Int) {
 
 fn Stroke.track(self) -> List<Vector> { @points.map(vector_of) }
 
-pub fn Stroke.parts(self) -> List<Part> { @marks(curve_of(@track()), as_drawn) }
+pub fn Stroke.parts(self) -> List<Part> { marks(@crayon, Curve.along(@track()), as_drawn) }
+
+// Forgetting costs about as much as a fill, so it's done only once in this many points.
+const points_between_forgetting = 16
 
 // A stroke that's still being drawn. Its fill is worked out again at every move, so it keeps its
-// curve, less the points that have been buried.
-pub type Draft { pub readonly stroke: Stroke, curve: List<Vector> }
+// curve, less the samples that have been buried.
+pub type Draft { pub readonly stroke: Stroke, curve: Curve }
 
 pub fn Draft.new(crayon: Crayon, start: Vector) -> Draft {
   stroke = Stroke(crayon, start)
-  Draft { curve: stroke.track(), stroke }
+  Draft { curve: Curve.along(stroke.track()), stroke }
 }
 
 pub fn Draft.extend_to(edit self, point: Vector, room: Int) {
   size = @stroke.points.size
   @stroke.extend_to(point, room)
-  if @stroke.points.size == size or size < 2 { return }
+  if @stroke.points.size == size { return }
 
-  handle = vector_of(@stroke.points[size - 1])
-  end = handle.mix(vector_of(@stroke.points[size]), 0.5)
-  follow_curve(edit @curve, handle, end)
-  if size % 16 == 0 {
+  @curve.extend_to(vector_of(@stroke.points[size]))
+  if size % points_between_forgetting == 0 {
     thinnest = @stroke.crayon.lines().map(((_, width)) => width).min() else panic("it has a line")
-    @curve = outermost(@curve, thinnest) + [end]
+    @curve.forget_buried(thinnest)
   }
 }
 
-pub fn Draft.parts(self) -> List<Part> { @stroke.marks(@curve, as_drawn) }
+pub fn Draft.parts(self) -> List<Part> { marks(@stroke.crayon, @curve, as_drawn) }
 
 pub fn Doodle.room_left(self) -> Int { most_points - @strokes.sum(stroke => stroke.points.size) }
 
@@ -95,79 +98,19 @@ fn Crayon.lines(self) -> List<(Literal, F64)> {
   if self == :black { [(ink, 9.0)] } else { [(ink, 24.0), (@color, 15.0)] }
 }
 
-// A stroke that comes back to near its start is joined up. Under each of its lines goes all that
-// the line closes off, so a loop has no ink inside it unless only the ink touches. That's settled
-// on the pad, so the picture is the same in any framing.
-fn Stroke.marks(self, take curve: List<Vector>, framing: Framing) -> List<Part> {
-  track = @track()
-  is_joined = ends_near_start(track)
-  path = smooth_path(framing.show(track)) + (if is_joined { " Z" } else { "" })
-  follow_line(edit curve, track[track.size - 1])
-  if is_joined { follow_line(edit curve, track[0]) }
-
+// Under each of a crayon's lines goes all that the line closes off, so a loop has no ink inside it
+// unless only the ink touches. That's settled on the pad, so the picture is the same in any
+// framing.
+fn marks(crayon: Crayon, curve: Curve, framing: Framing) -> List<Part> {
+  (path, samples) = (curve.path(framing), curve.samples_to_end())
   var parts = List<Part>()
-  for (color, width) in @crayon.lines() {
-    outlines = outlines_of(curve, width).map(outline => straight_path(framing.show(outline)))
-    if not outlines.is_empty() { parts.push(patch(outlines.join(" "), @crayon.color)) }
+  for (color, width) in crayon.lines() {
+    outlines = outlines_of(samples, width).map(outline => polygon(framing.show(outline)))
+    if not outlines.is_empty() { parts.push(patch(outlines.join(" "), crayon.color)) }
     parts.push(line(path, color, width * framing.scale))
   }
 
   parts
-}
-
-fn ends_near_start(track: [Vector]) -> Bool {
-  span = Bounds.of(track).size().max_abs_component()
-  span >= 14.0 and (track[track.size - 1] - track[0]).length() <= span * 0.35
-}
-
-// Each point is the handle of a curve that ends halfway to the next.
-fn smooth_path(track: [Vector]) -> Text {
-  var path = "M {pair(track[0])}"
-  for i in 2..track.size {
-    path.add(" Q {pair(track[i - 1])} {pair(track[i - 1].mix(track[i], 0.5))}")
-  }
-
-  path + " L {pair(track[track.size - 1])}"
-}
-
-// Close points on the curve that `smooth_path` draws, as far as its last straight piece.
-fn curve_of(track: [Vector]) -> List<Vector> {
-  var points: List<Vector> = [track[0]]
-  for i in 2..track.size {
-    follow_curve(edit points, track[i - 1], track[i - 1].mix(track[i], 0.5))
-  }
-
-  points
-}
-
-fn follow_curve(edit points: List<Vector>, handle: Vector, to: Vector) {
-  from = copy points[points.size - 1]
-  top_speed = 2.0 * max((handle - from).length(), (to - handle).length())
-  bend = (from.mix(to, 0.5) - handle).length()
-
-  // A sharp bend takes more steps, so that its tip isn't cut off.
-  steps = max(top_speed / longest_step, bend.sqrt()).ceil().to_int_clamped()
-  for step in 1..=steps {
-    share = F64(step) / F64(steps)
-    points.push(from.mix(handle, share).mix(handle.mix(to, share), share))
-  }
-}
-
-fn follow_line(edit points: List<Vector>, to: Vector) {
-  follow_curve(edit points, points[points.size - 1].mix(to, 0.5), to)
-}
-
-fn straight_path(corners: [Vector]) -> Text { "M {corners.map(pair).join(" L ")} Z" }
-
-fn pair(point: Vector) -> Text { "{point.x.to_fixed(1)} {point.y.to_fixed(1)}" }
-
-// The point of the pad that hangs at the figure's middle, and how much the drawing is enlarged.
-data Framing { middle: Vector, scale: F64 }
-
-const as_drawn = Framing { middle: Vector.zero(), scale: 1.0 }
-
-fn Framing.show(self, points: [Vector]) -> List<Vector> {
-  points.map(point => (point - @middle) * @scale)
 }
 
 fn Doodle.framing(self) -> Framing {
@@ -214,8 +157,8 @@ pub fn Doodle.hung_parts(self) -> List<Part> {
   for side in [-1.0, 1.0] {
     nearest =
       points.filter(it => it.x * side >= 0.0).min_by(it => (it - hook).length()) else continue
-    parts.push(line("M {pair(hook)} L {pair(nearest)}", "#cfe0ee", 3.0))
+    parts.push(line("M {point_text(hook)} L {point_text(nearest)}", "#cfe0ee", 3.0))
   }
 
-  parts + @strokes.flat_map(stroke => stroke.marks(curve_of(stroke.track()), framing))
+  parts + @strokes.flat_map(stroke => marks(stroke.crayon, Curve.along(stroke.track()), framing))
 }

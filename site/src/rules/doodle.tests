@@ -1,5 +1,6 @@
 import json
 import random
+import ./curve { smooth_path }
 import ./drawing { Silhouette }
 import ./crowd { Crowd }
 import ./painter { Coat, coat_of, coats_of, color_at, water }
@@ -261,7 +262,7 @@ test "a stroke that uses all the crayons keeps few enough points to be filled at
     )
   }
 
-  expect curve_of(draft.stroke.track()).size > 15_000 and draft.curve.size < 1000
+  expect Curve.along(draft.stroke.track()).samples.size > 15_000 and draft.curve.samples.size < 1000
   expect draft.parts() == draft.stroke.parts()
 }
 

@@ -23,6 +23,11 @@ pub fn line(path: Str, stroke: Literal, width: F64, opacity: F64 = 1.0) -> Part 
   Part { path, stroke, width, opacity }
 }
 
+// A point as a path has it.
+pub fn point_text(point: Vector) -> Text { "{point.x.to_fixed(1)} {point.y.to_fixed(1)}" }
+
+pub fn polygon(corners: [Vector]) -> Text { "M {corners.map(point_text).join(" L ")} Z" }
+
 pub fn oval(x: Int, y: Int, across: Int, down: Int) -> Text {
   (left, right, top, bottom) = (x - across, x + across, y - down, y + down)
 

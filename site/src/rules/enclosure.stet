@@ -1,8 +1,8 @@
 // What a thick line closes off, by touching or crossing itself.
 //
-// The line is given as close points along its middle. A ball that's as wide as the line fits
-// between two parts of it only where they don't touch. So it's rolled round the outside of the
-// points, and those that it meets make the outline of all that water can't reach.
+// The line is given as samples, which are close points along its middle. A ball that's as wide as
+// the line fits between two parts of it only where they don't touch. So it's rolled round the
+// outside of the points, and those that it meets make the outline of all that water can't reach.
 import ./plane { Bounds, Vector, vector }
 
 // The points may be this far apart.
@@ -13,8 +13,8 @@ pub const longest_step = 9.0
 const slack = 1.3
 
 // Each outline goes along the middle of the line, and straight across wherever the line touches.
-pub fn outlines_of(line: [Vector], width: F64) -> List<List<Vector>> {
-  (points, radius) = (line.map(snapped), ball_radius(width))
+pub fn outlines_of(samples: [Vector], width: F64) -> List<List<Vector>> {
+  (points, radius) = (samples.map(snapped), ball_radius(width))
 
   // An outline round any water holds at least half the ball, so smaller ones are just in corners.
   loops_in(rolled_round(points, radius), points.size)
@@ -24,8 +24,8 @@ pub fn outlines_of(line: [Vector], width: F64) -> List<List<Vector>> {
 
 // The points that the ball can reach. The rest have no part in an outline at this width or a
 // greater one, however the line goes on.
-pub fn outermost(line: [Vector], width: F64) -> List<Vector> {
-  points = line.map(snapped)
+pub fn outermost(samples: [Vector], width: F64) -> List<Vector> {
+  points = samples.map(snapped)
   var kept = List<Vector>()
   for number in Set.of(rolled_round(points, ball_radius(width))) { kept.push(points[number]) }
   kept
