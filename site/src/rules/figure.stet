@@ -8,6 +8,7 @@ import ../art/teapot
 import ../art/toast
 import ./doodle { Doodle }
 import ./drawing { Part }
+import ./hanging { brow_of, hook_of, hung_parts }
 import ./plane { Vector, vector }
 
 // The spring is tied on at `hook_y`, and `brow` is where a pair of eyes looks best.
@@ -32,7 +33,7 @@ pub fn Figure.parts(self) -> List<Part> {
     :creature(:octopus) => octopus.parts
     :creature(:toast) => toast.parts
     :creature(:teapot) => teapot.parts
-    :doodle(doodle) => doodle.hung_parts()
+    :doodle(doodle) => hung_parts(doodle)
   }
 }
 
@@ -46,13 +47,13 @@ pub fn Figure.title(self) -> Text {
 pub fn Figure.hook(self) -> Vector {
   match self {
     :creature(creature) => vector(0.0, creature.hook_y)
-    :doodle(doodle) => doodle.hook()
+    :doodle(doodle) => hook_of(doodle)
   }
 }
 
 pub fn Figure.brow(self) -> Vector {
   match self {
     :creature(creature) => vector(creature.brow.0, creature.brow.1)
-    :doodle(doodle) => doodle.brow()
+    :doodle(doodle) => brow_of(doodle)
   }
 }

@@ -1,15 +1,16 @@
 // How eyes follow a doodle that has been changed.
-import ./doodle { Doodle, Zoom }
+import ./doodle { Doodle }
 import ./drawing { Silhouette }
 import ./eye { Coordinate, Eye, Socket, largest_radius, smallest_radius }
 import ./crowd { Crowd }
+import ./hanging { Zoom, hung_parts, zoom_between }
 import ./place { PupilSize }
 
 // The eyes that were on `before`, for `after`. Any that don't fit are left off.
 pub fn refitted(crowd: Crowd, before: Doodle, after: Doodle) -> Crowd {
-  zoom = before.zoom_to(after)
+  zoom = zoom_between(before, after)
   moved = crowd.eyes.filter_map(eye => zoomed(eye.socket, zoom))
-  put_back(moved, Silhouette.of(after.hung_parts()), crowd.pupil_size)
+  put_back(moved, Silhouette.of(hung_parts(after)), crowd.pupil_size)
 }
 
 // It's none for a spot that's out of any figure's reach.

@@ -4,7 +4,9 @@ import storage
 import extra/undo
 import widgets/dialog
 import widgets/shortcuts
-import ../rules/doodle { Crayon, Doodle, Draft, half_height, half_width }
+import ../rules/coloring { stroke_parts }
+import ../rules/doodle { Crayon, Doodle, half_height, half_width }
+import ../rules/draft { Draft }
 import ../rules/plane { Vector, vector }
 import ./picture { Drawing }
 
@@ -81,7 +83,7 @@ pub view SketchPad(on.hang: Doodle, on.close) {
       on.pointerup={end_stroke(event)}
       on.pointercancel={end_stroke(event)}
     >
-      for i, stroke in @doodle.strokes key i { <Drawing parts={stroke.parts()}/> }
+      for i, stroke in @doodle.strokes key i { <Drawing parts={stroke_parts(stroke)}/> }
       if @pen is some(pen) { <Drawing parts={pen.draft.parts()}/> }
     </svg>
     <Crayons/>
