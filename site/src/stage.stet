@@ -9,7 +9,7 @@ import ./rules/plane { Vector, vector }
 import ./rules/press { Press }
 import ./rules/shake { Shake }
 import ./rules/toy { Toy }
-import ./rules/wardrobe { Replaced, first_wardrobe }
+import ./rules/wardrobe { Checkpoint, Wardrobe, first_wardrobe }
 import ./speech
 import ./workshop
 
@@ -34,23 +34,31 @@ pub live is_free = @hand is :nobody
 pub fn design() -> Design { Design { figure: @figure, crowd: @toy.crowd } }
 
 // The answer gets hung and saved, so it has to be the newest, even in a tab that has missed a save.
-pub fn kept_for(figure: Figure) -> Design {
+pub fn kept_for(figure: Figure) -> Design? {
   @saved.read_again()
   @saved.value.kept_for(figure)
 }
 
-pub fn replaced_by(figure: Figure) -> Replaced {
+pub fn checkpoint_before(next: Figure) -> Checkpoint {
+  showing = design()
   @saved.read_again()
-  @saved.value.replaced_by(figure)
+  @saved.value.checkpoint(showing, next)
 }
 
-// `restored` goes back on its peg, without being shown.
-pub fn hang(next: Design, restored: Replaced? = none) {
+pub fn hang(next: Design) {
   claim camera.look_at(next) called
 
   show(next)
-  save(next, restored)
+  save(wardrobe => wardrobe.hang(next))
   camera.look_at(next)
+}
+
+pub fn go_back(checkpoint: Checkpoint) {
+  claim camera.look_at(checkpoint.showing) called
+
+  show(checkpoint.showing)
+  save(wardrobe => wardrobe.go_back(checkpoint))
+  camera.look_at(checkpoint.showing)
 }
 
 // There's one saved toy, so a tab that kept its own would save it over the other's work.
@@ -66,11 +74,7 @@ fn show(next: Design) {
 }
 
 // This starts from what's saved now, so it can't undo another tab's work on another figure.
-fn save(next: Design, restored: Replaced?) {
-  @saved.change(wardrobe => {
-    if restored is some(replaced) { wardrobe.go_back(next, replaced) } else { wardrobe.hang(next) }
-  })
-}
+fn save(make_change: pure fn(edit Wardrobe)) { @saved.change(make_change) }
 
 // A new figure falls onto the spring from above.
 fn drop_in(next: Figure) {

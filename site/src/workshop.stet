@@ -1,6 +1,7 @@
 // Choosing a figure and its pupils, sticking eyes on it and peeling them off, with Undo.
 import extra/undo
 import ./rules/design { Design }
+import ./rules/doodle { Doodle }
 import ./rules/drawing { Silhouette }
 import ./rules/eye { Radius }
 import ./rules/crowd { Crowd }
@@ -8,20 +9,17 @@ import ./rules/figure { Figure }
 import ./rules/place { PupilSize }
 import ./rules/plane { Vector }
 import ./rules/sticking { Plan, Refusal, plan_anywhere, plan_tap }
-import ./rules/wardrobe { Replaced, outfit_for }
+import ./rules/wardrobe { Checkpoint, outfit_for }
 import ./stage
 
 pub type Notice = refused(Refusal) | came_off(count: Int)
-
-// How things were before a change: what was hanging, and what was kept on the peg that it changed.
-data Before { hanging: Design, replaced: Replaced }
 
 pub var eye_radius: Radius = 40
 
 // Why the last tap did nothing, or how many eyes a changed doodle has lost, for a few seconds.
 pub var notice: Notice? = none
 
-var history = undo.History<Before>.new(max_steps: 100)
+var history = undo.History<Checkpoint>.new(max_steps: 100)
 
 pub live can_undo = @history.can_undo()
 live silhouette = Silhouette.of(stage.figure.parts())
@@ -70,9 +68,12 @@ pub fn choose_pupils(size: PupilSize) {
 }
 
 // A tab that has missed a save may show an older doodle, which mustn't replace the one that's kept.
-pub fn pick(figure: Figure) { choose(stage.kept_for(figure).figure) }
+pub fn pick_from_shelf(shown: Figure) { switch_to(stage.kept_for(shown)?.figure else shown) }
 
-pub fn choose(figure: Figure) {
+// This takes the place of the doodle that's kept.
+pub fn hang_from_pad(doodle: Doodle) { switch_to(:doodle(doodle)) }
+
+fn switch_to(figure: Figure) {
   if figure == stage.figure { return }
 
   outfit = outfit_for(figure, stage.kept_for(figure))
@@ -82,20 +83,16 @@ pub fn choose(figure: Figure) {
 
 fn change_to(design: Design) {
   @notice = none
-  @history.record(before_hanging(design.figure))
+  @history.record(stage.checkpoint_before(design.figure))
   stage.hang(design)
 }
 
-fn before_hanging(figure: Figure) -> Before {
-  Before { hanging: stage.design(), replaced: stage.replaced_by(figure) }
-}
-
 pub fn undo_change() {
-  var before = before_hanging(stage.figure)
-  if not @history.undo(edit before) { return }
+  var checkpoint = stage.checkpoint_before(stage.figure)
+  if not @history.undo(edit checkpoint) { return }
 
   if @notice is :came_off(_) { @notice = none }
-  stage.hang(before.hanging, restored: before.replaced)
+  stage.go_back(checkpoint)
 }
 
 pub fn forget_changes() { @history.clear() }

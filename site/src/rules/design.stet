@@ -6,6 +6,8 @@ import ./figure { Figure }
 
 pub data Design { figure: Figure, crowd: Crowd = Crowd() }
 
+// The first versions took all of a figure's eyes as one face, and saved them under that name. It's
+// kept so that what they saved still opens, and so that they can open what this one saves.
 pub Design is Json { crowd as "face" }
 
 pub const first_design = Design {

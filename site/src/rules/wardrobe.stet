@@ -19,43 +19,46 @@ fn peg_of(figure: Figure) -> Peg {
 // as one reads as a wardrobe with nothing put away.
 pub type Wardrobe { figure: Figure, crowd: Crowd = Crowd(), put_away: List<Design> = [] }
 
+// design.stet says why it's "face".
 pub Wardrobe is Json { crowd as "face" }
 
 pub const first_wardrobe = Wardrobe { figure: first_design.figure, crowd: first_design.crowd }
 
 pub fn Wardrobe.hanging(self) -> Design { Design { figure: @figure, crowd: @crowd } }
 
-// What was last hung on this figure's peg. If nothing was, it's the figure with no eyes.
-pub fn Wardrobe.kept_for(self, figure: Figure) -> Design {
-  claim if figure is :creature(_) { result.figure == figure } else { result.figure is :doodle(_) }
-
-  if peg_of(@figure) == peg_of(figure) { return @hanging() }
-  @put_away.first_where(it => peg_of(it.figure) == peg_of(figure)) else Design { figure }
+fn Wardrobe.on_peg(self, peg: Peg) -> Design? {
+  if peg_of(@figure) == peg { return @hanging() }
+  @put_away.first_where(it => peg_of(it.figure) == peg)
 }
 
-fn Wardrobe.last_doodle(self) -> Figure? {
-  if @figure is :doodle(_) { return @figure }
-  @put_away.first_where(it => peg_of(it.figure) == :doodle)?.figure
+// What was last hung on this figure's peg, if anything was.
+pub fn Wardrobe.kept_for(self, figure: Figure) -> Design? {
+  claim if result is some(kept) {
+    if figure is :creature(_) { kept.figure == figure } else { kept.figure is :doodle(_) }
+  }
+
+  @on_peg(peg_of(figure))
 }
 
 // The figures that can be picked: the creatures, and then the doodle that was last hung.
 pub fn Wardrobe.choices(self) -> List<Figure> {
   // No eyes are kept out of reach, and nor is a size of pupil.
   claim every figure: Figure {
-    kept = @kept_for(figure)
-    result.has(kept.figure) or identical(kept, Design { figure })
+    if @kept_for(figure) is some(kept) { result.has(kept.figure) }
   }
 
   // Each is the very figure that its peg's eyes are on, so picking it replaces nothing.
-  claim every choice in result { @kept_for(choice).figure == choice }
+  claim every choice in result {
+    if @kept_for(choice) is some(kept) { kept.figure == choice }
+  }
 
   creatures = Creature.all.map(creature => Figure.creature(creature))
-  creatures + [@last_doodle() else return creatures]
+  creatures + [@on_peg(:doodle)?.figure else return creatures]
 }
 
 // Puts away what's hanging, unless `next` takes its peg.
 pub fn Wardrobe.hang(edit self, next: Design) {
-  claim identical(@hanging(), next) and identical(@kept_for(next.figure), next)
+  claim identical(@hanging(), next) and identical(@kept_for(next.figure), some(next))
 
   // No other figure's eyes change, except that one doodle replaces another.
   claim every other: Figure {
@@ -69,28 +72,33 @@ pub fn Wardrobe.hang(edit self, next: Design) {
   @crowd = next.crowd
 }
 
-// What hanging a figure takes the place of. For the first doodle, that's an empty peg.
-pub type Replaced = design(Design) | no_doodle
+// What Undo goes back to: what was showing, and what was on the one peg that was then changed. It
+// isn't the whole wardrobe, which would take back another tab's work on the other pegs.
+pub type Checkpoint { pub readonly showing: Design, peg: Peg, on_peg: Design? }
 
-pub fn Wardrobe.replaced_by(self, figure: Figure) -> Replaced {
-  if figure is :doodle(_) and @last_doodle() is none { return :no_doodle }
-  :design(@kept_for(figure))
+pub fn Wardrobe.checkpoint(self, showing: Design, next: Figure) -> Checkpoint {
+  Checkpoint { showing, peg: peg_of(next), on_peg: @kept_for(next) }
 }
 
-// Hangs `earlier` again, with a peg put back as it was.
-pub fn Wardrobe.go_back(edit self, earlier: Design, replaced: Replaced) {
-  if replaced is :design(design) { @hang(design) }
-  @hang(earlier)
-  if replaced is :no_doodle { @put_away.retain(it => peg_of(it.figure) != :doodle) }
+pub fn Wardrobe.go_back(edit self, checkpoint: Checkpoint) {
+  @hang(checkpoint.showing)
+  if checkpoint.peg == peg_of(@figure) { return }
+
+  @put_away.retain(it => peg_of(it.figure) != checkpoint.peg)
+  if checkpoint.on_peg is some(design) { @put_away.insert(0, design) }
 }
 
 // `came_off` counts the eyes that a changed doodle has lost.
 pub data Outfit { crowd: Crowd, came_off: Int = 0 }
 
 // The eyes that `figure` hangs with, given what was kept for it.
-pub fn outfit_for(figure: Figure, kept: Design) -> Outfit {
-  claim if kept.figure == figure { identical(result, Outfit { crowd: kept.crowd }) }
-  claim if kept.figure is :doodle(before) and figure is :doodle(after) {
+pub fn outfit_for(figure: Figure, on_peg: Design?) -> Outfit {
+  claim if on_peg is none { identical(result, Outfit { crowd: Crowd() }) }
+  claim if on_peg is some(kept) and kept.figure == figure {
+    identical(result, Outfit { crowd: kept.crowd })
+  }
+
+  claim if on_peg is some(kept) and kept.figure is :doodle(before) and figure is :doodle(after) {
     if after.strokes.first() == before.strokes.first() {
       result.crowd.eyes.size + result.came_off == kept.crowd.eyes.size
         and result.crowd.pupil_size == kept.crowd.pupil_size
@@ -99,11 +107,13 @@ pub fn outfit_for(figure: Figure, kept: Design) -> Outfit {
     }
   }
 
+  bare = Outfit { crowd: Crowd() }
+  kept = on_peg else return bare
   if kept.figure == figure { return Outfit { crowd: kept.crowd } }
   if kept.figure is :doodle(before) and figure is :doodle(after) and after.is_version_of(before) {
     crowd = refitted(kept.crowd, before, after)
     return Outfit { came_off: kept.crowd.eyes.size - crowd.eyes.size, crowd }
   }
 
-  Outfit { crowd: Crowd() }
+  bare
 }

@@ -33,3 +33,16 @@ test "only one doodle is ever saved" {
 
   expect wardrobe.put_away.map(it => it.figure) == [dots([(:red, 4.0)]), :creature(:barreleye)]
 }
+
+test "going back leaves a peg as it was, whether it was empty or not" {
+  figures: List<Figure> = [:creature(:barreleye), :creature(:toast), dots([(:red, 0.0)])]
+  (first, second) = (each(figures), each(figures + [dots([(:green, 0.0)])]))
+  var wardrobe = first_wardrobe
+  wardrobe.hang(Design { figure: first, crowd: one_eye })
+  before = copy wardrobe
+  wardrobe.hang(Design { figure: second })
+  wardrobe.go_back(before.checkpoint(before.hanging(), second))
+
+  expect wardrobe.hanging() == before.hanging()
+  for figure in figures { expect wardrobe.kept_for(figure) == before.kept_for(figure) }
+}

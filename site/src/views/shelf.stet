@@ -18,7 +18,7 @@ pub view Shelf() {
     if @is_drawing {
       <SketchPad
         on.hang={
-          workshop.choose(:doodle(value))
+          workshop.hang_from_pad(value)
           @is_drawing = false
         }
         on.close={@is_drawing = false}
@@ -32,7 +32,7 @@ view Choice(figure: Figure) {
     class="plain"
     class.doodle={figure is :doodle(_)}
     aria-pressed={stage.figure == figure}
-    on.click={workshop.pick(figure)}
+    on.click={workshop.pick_from_shelf(figure)}
   >
     <svg viewBox="-290 -220 580 420" aria-hidden="true"><Drawing parts={figure.parts()}/></svg>
     {figure.title()}
