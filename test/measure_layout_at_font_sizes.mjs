@@ -54,11 +54,12 @@ function faultsInLayout() {
   const bubble = document.querySelector(".bubble"), placed = [];
   for (const lane of [0, 1, 2, 3]) {
     for (const [x, y] of [[0, 0], [0, 1], [1, 0], [1, 1]]) {
-      for (const [name, value] of Object.entries({ lane, x, y, "middle-y": y })) {
+      const perch = { lane, "narrow-x": x, "narrow-y": y, "wide-x": x, "wide-y": y };
+      for (const [name, value] of Object.entries(perch)) {
         bubble.style.setProperty(`--${name}`, value);
       }
 
-      for (const classes of ["", "below leans-left goes-left"]) {
+      for (const classes of ["", "narrow-below narrow-leans-left wide-at-left"]) {
         bubble.className = `bubble ${classes}`;
         const box = bubble.getBoundingClientRect();
         expect(within(box, tank), "a bubble is out of the tank");

@@ -1,8 +1,10 @@
 /* The tank. */
 
 .tank {
-  --print-size: 9.25rem;
-  --print-inset: 1.25rem;
+  --large-print-size: 9.25rem;
+  --large-print-inset: 1.25rem;
+  --print-size: var(--large-print-size);
+  --print-inset: var(--large-print-inset);
   grid-area: tank;
   position: relative;
   isolation: isolate;

@@ -1,5 +1,6 @@
 import math { pi }
 import ./body { home }
+import ./perch { Side }
 import ./plane { vector }
 import ./poses { five_moods, toast_of, two_moods }
 import ./sighting { sightings_of }
@@ -40,27 +41,28 @@ test "a bubble reaches for its face, wherever the figure has swung and turned to
 
   // Upside down, A and B are at (525, 340), and C and D at (395, 220).
   [despair, suspicion] = chatter.bubbles.map(bubble => bubble.perch) else panic("there are two")
-  expect (despair.tip - vector(525.0, 370.0)).length() < 0.01
-  expect despair.lane == 2 and despair.is_below and not despair.leans_left
-  expect (suspicion.tip - vector(395.0, 190.0)).length() < 0.01
-  expect suspicion.lane == 0 and not suspicion.is_below and suspicion.leans_left
+  expect (despair.narrow.tip - vector(525.0, 370.0)).length() < 0.01
+  expect despair.lane == 2 and despair.narrow.is_below and despair.narrow.lean == :right
+  expect (suspicion.narrow.tip - vector(395.0, 190.0)).length() < 0.01
+  expect suspicion.lane == 0 and not suspicion.narrow.is_below and suspicion.narrow.lean == :left
 }
 
 test "in a wide tank a bubble goes to its face's side, unless the face has swung out there" {
   // The faces' middles are 65 to the left and the right of the figure's.
   (x, sides) = each(
-    (360.0, [true, false]),
-    (275.0, [true, false]),
-    (274.0, [false, false]),
-    (100.0, [false, false]),
-    (446.0, [true, true]),
-    (620.0, [true, true]),
+    (360.0, [Side.left, Side.right]),
+    (275.0, [Side.left, Side.right]),
+    (274.0, [Side.right, Side.right]),
+    (100.0, [Side.right, Side.right]),
+    (446.0, [Side.left, Side.left]),
+    (620.0, [Side.left, Side.left]),
   )
 
   var chatter = Chatter()
   _ = chatter.hear(seen(two_moods), Body { position: vector(x, 410.0) })
-  expect chatter.bubbles.map(bubble => bubble.perch.goes_left) == sides
-  expect chatter.bubbles.map(bubble => bubble.perch.middle_y) == [330.0, 450.0]
+  expect chatter.bubbles.map(bubble => bubble.perch.wide.side) == sides
+  expect chatter.bubbles.map(bubble => bubble.perch.wide.face_middle)
+    == [vector(x - 65.0, 330.0), vector(x + 65.0, 450.0)]
 }
 
 test "wherever the figure is, three faces get three lanes" (x: i16, y: i16, angle: i8) {

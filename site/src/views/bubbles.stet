@@ -13,17 +13,18 @@ pub view Bubbles() {
 }
 
 view Speech(bubble: Bubble) {
-  (perch, sighting) = (bubble.perch, bubble.sighting)
+  (narrow, wide, sighting) = (bubble.perch.narrow, bubble.perch.wide, bubble.sighting)
 
   <div
     class="bubble"
-    class.below={perch.is_below}
-    class.leans-left={perch.leans_left}
-    class.goes-left={perch.goes_left}
-    style.--lane={perch.lane}
-    style.--x={perch.tip.x / stage_size}
-    style.--y={perch.tip.y / stage_size}
-    style.--middle-y={perch.middle_y / stage_size}
+    style.--lane={bubble.perch.lane}
+    class.narrow-below={narrow.is_below}
+    class.narrow-leans-left={narrow.lean == :left}
+    style.--narrow-x={narrow.tip.x / stage_size}
+    style.--narrow-y={narrow.tip.y / stage_size}
+    class.wide-at-left={wide.side == :left}
+    style.--wide-x={wide.face_middle.x / stage_size}
+    style.--wide-y={wide.face_middle.y / stage_size}
     style.--hue={hue_of(sighting.number)}
   >
     <div class="tail"></div>
