@@ -1,25 +1,50 @@
 // What a player can count on in a name and its strength.
 part of expression
 
+// How far along one axis a named pupil's place is, where the rim is at 0.48. These are worked out
+// by hand on purpose, and not from the gazes or `faintest`. A pupil may be 25 hundredths of the way
+// from its pose, and each bound gives a little more for rounding.
+const far_out = 0.35      // A straight pose is at 100, and 75% of 0.48 is 0.36.
+const well_out = 0.21     // A slanted one is at 71, and 46% is 0.22.
+const near_middle = 0.13  // Shock is at 0, and 25% is 0.12.
+
+spec fn keeps_to_bounds(percent: Int, offset: F64) -> Bool {
+  (percent < 75 or offset > far_out)
+    and (percent > -75 or offset < -far_out)
+    and (percent < 46 or offset > well_out)
+    and (percent > -46 or offset < -well_out)
+    and (percent > 25 or offset < near_middle)
+    and (percent < -25 or offset > -near_middle)
+}
+
+spec fn is_gaze_in_bounds(place: Place) -> Bool {
+  keeps_to_bounds(Gaze.of(place).x, place.x) and keeps_to_bounds(Gaze.of(place).y, place.y)
+}
+
+// This says less than `is_nearest` does. It's a step for the proofs below, which get lost in the
+// division without it.
+proof fn gaze_keeps_to_bounds(place: Place) { claim is_gaze_in_bounds(place) }
+
 // A name that doesn't fit the picture would spoil the joke. So this says what anyone would expect
-// of each pupil under each name, in the numbers that are drawn, where the rim is at 0.48.
+// of each pupil under each name. A place is where a Usual pupil is drawn, and `gazes_are_as_drawn`
+// shows that one of another size is drawn at the same share of the way to its rim.
 spec fn looks_the_part(expression: Expression, side: Side, place: Place) -> Bool {
   (x, y) = (place.x, place.y)
-  is_inward = (side != :left or x > 0.21) and (side != :right or x < -0.21)
-  is_outward = (side != :left or x < -0.21) and (side != :right or x > 0.21)
+  is_inward = (side != :left or x > well_out) and (side != :right or x < -well_out)
+  is_outward = (side != :left or x < -well_out) and (side != :right or x > well_out)
   match expression {
-    :boredom => y > 0.35
-    :suspicion => x.abs() > 0.35
-    :guilt => x.abs() > 0.21 and y > 0.21
-    :innocence => x.abs() > 0.21 and y < -0.21
-    :exasperation => y < -0.35
-    :shock => x.abs() < 0.13 and y.abs() < 0.13
-    :despair => is_outward and y > 0.21
-    :scheming => is_inward and y > 0.21
-    :longing => is_inward and y < -0.21
-    :focus => is_inward and x.abs() > 0.35
-    :vacancy => is_outward and x.abs() > 0.35
-    :delirium => y.abs() > 0.35
+    :boredom => y > far_out
+    :suspicion => x.abs() > far_out
+    :guilt => x.abs() > well_out and y > well_out
+    :innocence => x.abs() > well_out and y < -well_out
+    :exasperation => y < -far_out
+    :shock => x.abs() < near_middle and y.abs() < near_middle
+    :despair => is_outward and y > well_out
+    :scheming => is_inward and y > well_out
+    :longing => is_inward and y < -well_out
+    :focus => is_inward and x.abs() > far_out
+    :vacancy => is_outward and x.abs() > far_out
+    :delirium => y.abs() > far_out
   }
 }
 
@@ -63,6 +88,10 @@ pub proof fn pupils_agree(eyes: [Eye]) {
     }
   }
 
+  prove every eye in eyes { is_gaze_in_bounds(eye.pupil.place) } by {
+    gaze_keeps_to_bounds(eye.pupil.place)
+  }
+
   if read_eyes(eyes) is some(reading) { near_poses_are_named(eyes, reading.expression) }
 }
 
@@ -70,9 +99,9 @@ pub proof fn pupils_agree(eyes: [Eye]) {
 spec fn is_telling_pair(expression: Expression, first: Eye, second: Eye) -> Bool {
   (a, b) = (first.pupil.place, second.pupil.place)
   first.socket.x < second.socket.x and match expression {
-    :despair | :vacancy => a.x < -0.21 and b.x > 0.21
-    :scheming | :longing | :focus => a.x > 0.21 and b.x < -0.21
-    :delirium => (a.y < -0.35 and b.y > 0.35) or (a.y > 0.35 and b.y < -0.35)
+    :despair | :vacancy => a.x < -well_out and b.x > well_out
+    :scheming | :longing | :focus => a.x > well_out and b.x < -well_out
+    :delirium => (a.y < -far_out and b.y > far_out) or (a.y > far_out and b.y < -far_out)
     else => false
   }
 }
@@ -85,6 +114,10 @@ pub proof fn paired_names_have_a_pair(eyes: [Eye]) {
     }
   }
 
+  prove every eye in eyes { is_gaze_in_bounds(eye.pupil.place) } by {
+    gaze_keeps_to_bounds(eye.pupil.place)
+  }
+
   if read_eyes(eyes) is some(reading) { near_poses_are_named(eyes, reading.expression) }
 }
 
@@ -94,6 +127,8 @@ proof fn near_pose_looks_the_part(expression: Expression, side: Side, eye: Eye) 
       or miss(eye, side, on_right.mirrored(), on_left.mirrored()) <= 25 {
     looks_the_part(expression, side, eye.pupil.place)
   }
+
+  gaze_keeps_to_bounds(eye.pupil.place)
 }
 
 // No face has a claim to two names, so the order of the table never decides one.
@@ -129,13 +164,15 @@ table Way | sign: Int {
   forth   | 1
 }
 
-// Whether a pupil is drawn against the rim in this direction, or with no direction, in the middle.
+// Whether a place is against the rim in this direction, or with no direction, in the middle.
 spec fn points(place: Place, direction: (Way, Way)) -> Bool {
   (across, downward) = direction
   is_slanted = across != :neither and downward != :neither
   is_along(place.x, across, is_slanted) and is_along(place.y, downward, is_slanted)
 }
 
+// A pupil on the rim is 0.48 along one axis, or on a slant, 0.48 / sqrt(2) along both. Each range
+// is a thousandth wide, and is written out on purpose, as those at the top of this file are.
 spec fn is_along(offset: F64, way: Way, is_slanted: Bool) -> Bool {
   (low, high) = if is_slanted { (0.339, 0.34) } else { (0.479, 0.48) }
   match way {
