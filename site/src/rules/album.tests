@@ -52,7 +52,8 @@ test "of two faces with one expression, the stronger gets the card, or else the 
 
 test "the version before crowds reads a new snapshot as its face alone" {
   snapshot = snapshots_of(toast_of(two_moods))[1]
-  expect json.decode<Design>(json.encode(snapshot)).crowd == snapshot.face
+  crowd = json.decode<Design>(json.encode(snapshot)).crowd
+  expect crowd.eyes == snapshot.face.eyes and crowd.pupil_size == snapshot.face.pupil_size
 }
 
 test "every size competes for the one card, which has the size of its winner" {

@@ -20,8 +20,18 @@ pub type Crowd { pub readonly eyes: List<Eye>, pub readonly pupil_size: PupilSiz
 
 pub Crowd is Json
 
-// The part of a crowd that pulls one expression together.
-pub type Face = Crowd
+// The eyes of a crowd that pull one expression together, as they were at one moment. Unlike a
+// crowd, it can't be changed. A saved one is held to a crowd's rules as it's read.
+pub type Face { pub readonly eyes: List<Eye>, pub readonly pupil_size: PupilSize = :usual }
+  claim @eyes.size <= most_eyes
+  // allow(slow-guard): A face has no more than 30 eyes.
+  claim every later in 0..@eyes.size {
+    every earlier in 0..later { are_apart(@eyes[earlier].socket, @eyes[later].socket) }
+  }
+
+pub Face is Json
+
+pub const eyeless_face = Face { eyes: [] }
 
 // A pupil's hit on its rim.
 pub data Clack { speed: F64, radius: Radius }
@@ -57,7 +67,7 @@ fn Crowd.face_of(self, numbers: [Int]) -> Face {
   claim identical(result.eyes, numbers.map(number => @eyes[number]))
   claim result.pupil_size == @pupil_size
 
-  Crowd { ..self, eyes: numbers.map(number => @eyes[number]) }
+  Face { eyes: numbers.map(number => @eyes[number]), pupil_size: @pupil_size }
 }
 
 pub fn Crowd.is_full(self) -> Bool { @eyes.size == most_eyes }

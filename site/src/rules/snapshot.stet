@@ -1,6 +1,6 @@
 // A picture of a whole figure, which one of its faces has earned.
 import json { Json }
-import ./crowd { Crowd, Face }
+import ./crowd { Crowd, Face, eyeless_face }
 import ./design { Design }
 import ./eye { Eye, Socket }
 import ./figure { Figure }
@@ -9,7 +9,7 @@ import ./figure { Figure }
 // tab that still runs it reads the same two from these, and gives them the right name.
 pub type Snapshot {
   pub readonly figure: Figure,
-  pub readonly face: Face = Crowd(),
+  pub readonly face: Face = eyeless_face,
   crowd: Crowd? = none,
 }
   claim if @crowd is some(crowd) {
@@ -37,7 +37,7 @@ pub fn snapshots_of(design: Design) -> List<Snapshot> {
 }
 
 // Every eye in the picture, whether or not it's in the face.
-pub fn Snapshot.eyes(self) -> List<Eye> { (@crowd else @face).eyes }
+pub fn Snapshot.eyes(self) -> List<Eye> { @crowd?.eyes else @face.eyes }
 
 // Where the eyes are that aren't in the face.
 pub fn Snapshot.bystanders(self) -> List<Socket> {

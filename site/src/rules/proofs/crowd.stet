@@ -114,5 +114,7 @@ pub proof fn motion_never_changes_faces(before: Crowd, after: Crowd) {
   require after.eyes.size == before.eyes.size
   require every i, eye in before.eyes { after.eyes[i].socket == eye.socket }
   claim after.faces().size == before.faces().size
-  claim every i, face in before.faces() { after.faces()[i].sockets() == face.sockets() }
+  claim every i, face in before.faces() {
+    after.faces()[i].eyes.map(eye => eye.socket) == face.eyes.map(eye => eye.socket)
+  }
 }
