@@ -1,41 +1,43 @@
 import test_tabs { css, open_tab, wait }
-import ./helpers { Silence, distance_from_home, numbers_in, open_still, pose_of, pupils_in, stage }
+import ./helpers {
+  Silence, distance_from_home, numbers_in, open_still, pupils_in, stage_svg, swing_of,
+}
 import ./speaker { Speaker }
 
 with test_tabs, Speaker = Silence {}
 
 test "the page opens on a barreleye, whose two pupils settle at the bottom" {
   tab = open_still()
-  expect tab.name_of(stage()) == "Barreleye on a spring, with 2 eyes"
+  expect tab.name_of(stage_svg()) == "Barreleye on a spring, with 2 eyes"
   pupils = pupils_in(tab, "#stage")
   expect pupils.size == 2 and pupils.all(((x, y)) => x.abs() < 0.04 and y > 0.47)
 }
 
 test "the figure follows a drag, with the spring on its hook, and bounces back when let go" {
   tab = open_still()
-  tab.point_at(stage(), 360.0, 410.0)
+  tab.point_at(stage_svg(), 360.0, 410.0)
   tab.pointer_down()
-  tab.point_at(stage(), 360.0, 600.0)
+  tab.point_at(stage_svg(), 360.0, 600.0)
   wait(1s)
-  pose = pose_of(tab)
-  expect pose.y.is_near(600.0, 10.0)
+  swing = swing_of(tab)
+  expect swing.y.is_near(600.0, 10.0)
 
   wire = numbers_in(tab, "#stage .wire", "points")
-  expect wire[wire.size - 1].is_near(pose.y - 112.0, 0.2)
+  expect wire[wire.size - 1].is_near(swing.y - 112.0, 0.2)
 
   tab.pointer_up()
   wait(480ms)
-  expect pose_of(tab).y < 300.0
+  expect swing_of(tab).y < 300.0
 }
 
 test "however hard it's shaken, each eye is drawn with one pupil that's inside it" {
   set_time_limit(120s)
   tab = open_still()
-  tab.point_at(stage(), 250.0, 400.0)
+  tab.point_at(stage_svg(), 250.0, 400.0)
   tab.pointer_down()
   var highest = 1.0
   for i in 0..40 {
-    tab.point_at(stage(), if i % 2 == 0 { -200.0 } else { 900.0 }, F64(i * 277 % 700))
+    tab.point_at(stage_svg(), if i % 2 == 0 { -200.0 } else { 900.0 }, F64(i * 277 % 700))
     wait(70ms)
     expect tab.count(css("#stage .pupil")) == 2
     for (x, y) in pupils_in(tab, "#stage") {
@@ -51,17 +53,17 @@ test "however hard it's shaken, each eye is drawn with one pupil that's inside i
 
 test "a second finger doesn't take over, and an interrupted touch lets go" {
   tab = open_still()
-  tab.finger_down(stage(), 360.0, 410.0)
-  tab.finger_move(stage(), 360.0, 600.0)
-  tab.finger_down(stage(), 100.0, 100.0, finger: 2)
-  tab.finger_move(stage(), 100.0, 20.0, finger: 2)
+  tab.finger_down(stage_svg(), 360.0, 410.0)
+  tab.finger_move(stage_svg(), 360.0, 600.0)
+  tab.finger_down(stage_svg(), 100.0, 100.0, finger: 2)
+  tab.finger_move(stage_svg(), 100.0, 20.0, finger: 2)
   tab.finger_up(finger: 2)
   wait(1s)
-  expect pose_of(tab).y.is_near(600.0, 10.0)
+  expect swing_of(tab).y.is_near(600.0, 10.0)
 
   tab.cancel_touch()
   wait(480ms)
-  expect pose_of(tab).y < 300.0
+  expect swing_of(tab).y < 300.0
 }
 
 test "Shake throws it about, and then lets go" {
@@ -84,7 +86,7 @@ test "Twirl spins it, and at a quarter of the speed in slow motion" {
   if is_slow { tab.click("Slow-mo") }
   tab.click("Twirl")
   wait(100ms)
-  degrees = pose_of(tab).degrees.abs()
+  degrees = swing_of(tab).degrees.abs()
   expect if is_slow { 20.0 < degrees < 35.0 } else { 80.0 < degrees < 140.0 }
 }
 
@@ -97,7 +99,7 @@ test "it can all be done from the keyboard, but not from inside a dialog" {
 
   tab.press(each("s", "t"))
   wait(200ms)
-  expect pose_of(tab).degrees.abs() > 1.0
+  expect swing_of(tab).degrees.abs() > 1.0
   tab.press("m")
   expect tab.attribute("Slow-mo", "aria-pressed") == "true"
 
@@ -113,7 +115,7 @@ test "the page fits a phone, a tablet and a laptop" {
   expect not tab.overflows_horizontally(css("html"))
 
   // A pointer's position is scaled by the stage's width, so the stage has to be square.
-  box = tab.bounding_box(stage())
+  box = tab.bounding_box(stage_svg())
   expect box.width > 300.0 and box.width.is_near(box.height, 1.0)
   shake = tab.bounding_box("Shake")
   expect shake.y + shake.height < F64(height)

@@ -43,7 +43,7 @@ fn pad_with(crayon: Crayon, track: [Vector]) -> BrowserTab {
   tab
 }
 
-fn picture_in(tab: BrowserTab, where_to_look: Str) -> List<Coat> {
+fn coats_in(tab: BrowserTab, where_to_look: Str) -> List<Coat> {
   List.filled_by(tab.count(css("{where_to_look} .drawing path")), i => {
     path = css("{where_to_look} .drawing path:nth-child({i + 1})")
     [d, fill, stroke, width] = ["d", "fill", "stroke", "stroke-width"].map(
@@ -62,7 +62,7 @@ fn takes_an_eye(tab: BrowserTab, spot: Vector) -> Bool {
 test "a small block hangs as a solid one, three times the size, whose middle takes an eye" {
   tab = pad_with(:yellow, passes(8, 70, 14))
   tab.click("Hang it up")
-  hung = picture_in(tab, "#stage")
+  hung = coats_in(tab, "#stage")
   for y in -165..=165 {
     expect color_at(hung, vector(0.0, F64(y))) == Crayon.yellow.color
   }
@@ -73,9 +73,9 @@ test "a small block hangs as a solid one, three times the size, whose middle tak
 
 test "six passes back and forth make a solid bar" {
   tab = pad_with(:red, passes(6, 120, 12))
-  pad = picture_in(tab, "#pad")
+  pad = coats_in(tab, "#pad")
   tab.click("Hang it up")
-  hung = picture_in(tab, "#stage")
+  hung = coats_in(tab, "#stage")
   for y in -30..=30 {
     spot = vector(0.0, F64(y))
     expect color_at(pad, spot) == Crayon.red.color
@@ -85,7 +85,7 @@ test "six passes back and forth make a solid bar" {
 
 test "a line that's drawn out and back is as red and as thick as one that stops" {
   corners = each([(-100, 0), (100, 0), (100, 0)], [(-100, 0), (100, 0), (-80, 0)])
-  pad = picture_in(pad_with(:red, through(corners)), "#pad")
+  pad = coats_in(pad_with(:red, through(corners)), "#pad")
   for x in [-90.0, 0.0, 90.0] {
     across = [-13.0, -11.0, -7.0, 0.0, 7.0, 11.0, 13.0].map(y => color_at(pad, vector(x, y)))
     red = Crayon.red.color
@@ -107,11 +107,11 @@ test "a circle is filled, however far it runs on past its start, and an open arc
     each((270, 120.0), (340, 120.0), (405, 120.0), (450, 120.0), (450, 130.0))
   crayon = each(Crayon.green, Crayon.black)
   tab = pad_with(crayon, arc(degrees, last_radius))
-  pad = picture_in(tab, "#pad")
+  pad = coats_in(tab, "#pad")
   tab.click("Hang it up")
   inside = if degrees == 270 { water } else { crayon.color }
   expect color_at(pad, Vector.zero()) == inside
-  expect color_at(picture_in(tab, "#stage"), Vector.zero()) == inside
+  expect color_at(coats_in(tab, "#stage"), Vector.zero()) == inside
   expect takes_an_eye(tab, Vector.zero()) == (degrees != 270)
 }
 
@@ -121,9 +121,9 @@ test "a fish that crosses itself has its body filled, and not the fork of its ta
   ]
 
   tab = pad_with(:orange, through(fish))
-  pad = picture_in(tab, "#pad")
+  pad = coats_in(tab, "#pad")
   tab.click("Hang it up")
-  hung = picture_in(tab, "#stage")
+  hung = coats_in(tab, "#stage")
   (body, fork, scale) = (vector(-40.0, 0.0), vector(145.0, 0.0), 500.0 / 320.0)
   for x in -160..=80 {
     expect color_at(pad, vector(F64(x), 0.0)) == Crayon.orange.color

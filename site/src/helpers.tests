@@ -16,7 +16,7 @@ pub Silence is Speaker {
   fn tick(self, _frequency: F64, _volume: F64) {}
 }
 
-pub fn stage() -> Text { css("#stage") }
+pub fn stage_svg() -> Text { css("#stage") }
 
 // Opens the page, and waits for the figure to hang still. Its middle is then at (360, 410).
 pub fn open_still() -> BrowserTab {
@@ -68,16 +68,17 @@ pub fn numbers_in(tab: BrowserTab, selector: Str, name: Str) -> List<F64> {
   spaced.words().list().filter_map(word => word.to_float())
 }
 
-pub data Pose { x: F64, y: F64, degrees: F64 }
+// Where the figure has swung to, and how far it has turned.
+pub data Swing { x: F64, y: F64, degrees: F64 }
 
-pub fn pose_of(tab: BrowserTab) -> Pose {
+pub fn swing_of(tab: BrowserTab) -> Swing {
   numbers = numbers_in(tab, "#stage .figure", "transform")
-  Pose { x: numbers[0], y: numbers[1], degrees: numbers[2] }
+  Swing { x: numbers[0], y: numbers[1], degrees: numbers[2] }
 }
 
 pub fn distance_from_home(tab: BrowserTab) -> F64 {
-  pose = pose_of(tab)
-  (pose.x - 360.0).hypot(pose.y - 410.0)
+  swing = swing_of(tab)
+  (swing.x - 360.0).hypot(swing.y - 410.0)
 }
 
 // Where each pupil is drawn in its eye, whose radius is 1.
@@ -104,7 +105,7 @@ pub fn pupil_radii_in(tab: BrowserTab, picture: Str) -> List<F64> {
 
 // Clicks at a point of the stage.
 pub fn tap_at(tab: BrowserTab, x: F64, y: F64) {
-  tab.point_at(stage(), x, y)
+  tab.point_at(stage_svg(), x, y)
   tab.pointer_down()
   tab.pointer_up()
 }
@@ -112,9 +113,9 @@ pub fn tap_at(tab: BrowserTab, x: F64, y: F64) {
 // Taps a spot of the figure, wherever it has swung to.
 pub fn stick(tab: BrowserTab, x: F64, y: F64, size: Int) {
   tab.type("Size of the next eye", "{size}")
-  pose = pose_of(tab)
-  offset = turned(vector(x, y), pose.degrees.to_radians())
-  tap_at(tab, pose.x + offset.x, pose.y + offset.y)
+  swing = swing_of(tab)
+  offset = turned(vector(x, y), swing.degrees.to_radians())
+  tap_at(tab, swing.x + offset.x, swing.y + offset.y)
 }
 
 // Opens the page, picks Toast, and sticks an eye on each of these spots.

@@ -1,6 +1,6 @@
 // What has to be in sight together, whatever the window's size.
 import test_tabs { BoundingBox, BrowserTab, css, wait }
-import ./helpers { Silence, put_on_pad, stage }
+import ./helpers { Silence, put_on_pad, stage_svg }
 import ./rules/doodle { most_points }
 import ./speaker { Speaker }
 import ./windows { is_within, open_on, windows }
@@ -95,7 +95,7 @@ test "in any window that's on its side, the stage shows from the first eye tool 
       if not shown.all(part => is_within(part, window)) { cut_off.add((width, height)) }
     }
 
-    box = tab.bounding_box(stage())
+    box = tab.bounding_box(stage_svg())
     expect box.width > 150.0 and box.width.is_near(box.height, 1.0)
     expect not tab.overflows_horizontally(css("html"))
   }

@@ -1,7 +1,7 @@
 // Each figure keeps its own eyes.
 import random
 import test_tabs { BrowserTab, css, open_blank_tab, open_tab, wait }
-import ./helpers { Silence, chosen_in, draw, hang_after, put_on_pad, sockets_in, stage, stick }
+import ./helpers { Silence, chosen_in, draw, hang_after, put_on_pad, sockets_in, stage_svg, stick }
 import ./old_saves { old_design, old_eyes }
 import ./rules/sketches { box, triangle }
 import ./speaker { Speaker }
@@ -52,7 +52,7 @@ test "an eye that was undone doesn't come back with its creature" {
   tab.click("Teapot")
   tab.click("Undo")
   tab.click("Undo")
-  expect tab.name_of(stage()) == "Toast on a spring, with 1 eye"
+  expect tab.name_of(stage_svg()) == "Toast on a spring, with 1 eye"
   tab.click("Teapot")
   expect eyes_on(tab, "Toast") == [first]
 }
@@ -81,7 +81,7 @@ test "a toy that was saved with just one figure opens with its eyes, and the oth
   tab.visit("/")
 
   five: List<List<F64>> = sockets.map(((x, y)) => [F64(x), F64(y), 40.0])
-  expect tab.name_of(stage()) == "Teapot on a spring, with 5 eyes" and eyes_in(tab) == five
+  expect tab.name_of(stage_svg()) == "Teapot on a spring, with 5 eyes" and eyes_in(tab) == five
   expect eyes_on(tab, "Barreleye") == [] and eyes_on(tab, "Teapot") == five
   expect sockets_in(tab, ".cards .boredom") == five and tab.stored(:local, "album") == "[{toy}]"
 }
@@ -110,10 +110,10 @@ test "a new doodle is bare, and Undo brings back the one that it replaced" {
     draw(tab, triangle)
   })
 
-  expect tab.name_of(stage()) == "Your doodle on a spring, with 0 eyes"
+  expect tab.name_of(stage_svg()) == "Your doodle on a spring, with 0 eyes"
   expect tab.texts(css(".hint")) == ["Tap the figure to stick on an eye."]
   tab.click("Undo")
-  expect tab.name_of(stage()) == "Toast on a spring, with 0 eyes"
+  expect tab.name_of(stage_svg()) == "Toast on a spring, with 0 eyes"
 
   // The box is the doodle again, even while it isn't hanging.
   if each(false, true) {
@@ -125,7 +125,8 @@ test "a new doodle is bare, and Undo brings back the one that it replaced" {
     })
   }
 
-  expect tab.name_of(stage()) == "Your doodle on a spring, with 2 eyes" and eyes_in(tab) == on_box
+  expect tab.name_of(stage_svg()) == "Your doodle on a spring, with 2 eyes"
+    and eyes_in(tab) == on_box
 }
 
 test "eyes that no longer fit a doodle are shrunk or come off, until Undo" {

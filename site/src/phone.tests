@@ -1,5 +1,5 @@
 import test_tabs { open_blank_tab, wait }
-import ./helpers { Pose, pose_of }
+import ./helpers { Swing, swing_of }
 
 // A hand that jerks the phone, once.
 data Wrist { jolt: Jolt, is_done: Bool = false }
@@ -12,22 +12,22 @@ Wrist is Accelerometer {
   }
 }
 
-fn pose_after_a_jolt() -> Pose {
+fn swing_after_a_jolt() -> Swing {
   tab = open_blank_tab()
   tab.add_touch_screen()
   tab.visit("/")
   wait(200ms)
-  pose_of(tab)
+  swing_of(tab)
 }
 
 test "a jerk of the phone leaves the toy behind"
     with test_tabs, Accelerometer = Wrist { jolt: Jolt { rightward: 20.0, upward: 0.0 } } {
-  expect pose_after_a_jolt().x < 320.0
+  expect swing_after_a_jolt().x < 320.0
 }
 
 test "a trembling hand doesn't move it"
     with test_tabs, Accelerometer = Wrist { jolt: Jolt { rightward: 2.0, upward: 0.0 } } {
-  expect pose_after_a_jolt().x == 360.0
+  expect swing_after_a_jolt().x == 360.0
 }
 
 // The phone's top is to the player's left, so this is a jerk to the player's right.
@@ -35,7 +35,7 @@ const sideways_jerk = Jolt { rightward: 0.0, upward: -20.0, degrees_turned: 90 }
 
 test "a phone that's held on its side leaves the toy behind too"
     with test_tabs, Accelerometer = Wrist { jolt: sideways_jerk } {
-  expect pose_after_a_jolt().x < 320.0
+  expect swing_after_a_jolt().x < 320.0
 }
 
 // Where the phone's own right and top point for each way to hold it, with y down the screen.

@@ -2,8 +2,8 @@
 import json
 import test_tabs { BrowserTab, becomes_true, css, open_blank_tab, open_tab, wait }
 import ./helpers {
-  Silence, album_of, chosen_in, draw, hang_after, numbers_in, open_posed, percent_in, pose_of,
-  pupil_radii_in, pupils_in, sockets_in, stage, stick, toast_with,
+  Silence, album_of, chosen_in, draw, hang_after, numbers_in, open_posed, percent_in,
+  pupil_radii_in, pupils_in, sockets_in, stage_svg, stick, swing_of, toast_with,
 }
 import ./old_saves { old_design, old_eyes }
 import ./rules/poses { pair_of, toast_of, two_moods }
@@ -79,18 +79,18 @@ test "pupils change at once during a Shake, which goes on" {
   for _ in 0..4 {
     for (size, radius) in [("Beady", 12.0), ("Huge", 30.0), ("Usual", 20.8)] {
       wait(100ms)
-      before = pose_of(tab)
+      before = swing_of(tab)
       tab.click(size)
-      expect pose_of(tab) == before and pupil_radii_in(tab, "#stage") == [radius, radius]
+      expect swing_of(tab) == before and pupil_radii_in(tab, "#stage") == [radius, radius]
       expect pupils_in(tab, "#stage").all(((x, y)) => x.hypot(y) * 40.0 + radius <= 40.0)
     }
   }
 
   // The hand still has hold, since only a free figure shows the ring under the mouse.
-  tab.point_at(stage(), pose_of(tab).x, pose_of(tab).y)
+  tab.point_at(stage_svg(), swing_of(tab).x, swing_of(tab).y)
   expect tab.count(css(".preview")) == 0
   wait(300ms)
-  tab.point_at(stage(), pose_of(tab).x, pose_of(tab).y)
+  tab.point_at(stage_svg(), swing_of(tab).x, swing_of(tab).y)
   expect tab.count(css(".preview")) == 1
 }
 

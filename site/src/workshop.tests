@@ -1,6 +1,6 @@
 import random
 import test_tabs { BrowserTab, css, open_tab, wait }
-import ./helpers { Silence, chosen_in, numbers_in, open_still, sockets_in, stage, tap_at }
+import ./helpers { Silence, chosen_in, numbers_in, open_still, sockets_in, stage_svg, tap_at }
 import ./speaker { Speaker }
 
 with test_tabs, Speaker = Silence {}
@@ -8,7 +8,7 @@ with test_tabs, Speaker = Silence {}
 test "a tap sticks on an eye of the chosen size, where the ring showed it" {
   tab = open_still()
   tab.type("Size of the next eye", "25")
-  tab.point_at(stage(), 460.0, 430.0)
+  tab.point_at(stage_svg(), 460.0, 430.0)
   expect numbers_in(tab, ".preview", "r") == [25.0]
   expect numbers_in(tab, ".preview", "cx") == [100.0]
     and numbers_in(tab, ".preview", "cy") == [20.0]
@@ -54,13 +54,13 @@ test "a tap in the water sticks nothing on, and says why for a while" {
 
 test "a drag that ends where it began isn't a tap, and nor is a touch that's interrupted" {
   tab = open_still()
-  tab.point_at(stage(), 460.0, 430.0)
+  tab.point_at(stage_svg(), 460.0, 430.0)
   tab.pointer_down()
-  tab.point_at(stage(), 500.0, 430.0)
-  tab.point_at(stage(), 460.0, 430.0)
+  tab.point_at(stage_svg(), 500.0, 430.0)
+  tab.point_at(stage_svg(), 460.0, 430.0)
   tab.pointer_up()
 
-  tab.finger_down(stage(), 460.0, 430.0)
+  tab.finger_down(stage_svg(), 460.0, 430.0)
   tab.cancel_touch()
   expect tab.count(css("#stage .eye")) == 2
 }
@@ -87,11 +87,11 @@ test "the eyes are still there after a reload" {
 test "another creature comes bare, and Undo brings back the last one with its eyes" {
   tab = open_tab("/")
   tab.click("Blobfish")
-  expect tab.name_of(stage()) == "Blobfish on a spring, with 0 eyes"
+  expect tab.name_of(stage_svg()) == "Blobfish on a spring, with 0 eyes"
   expect tab.texts(css(`.shelf [aria-pressed="true"]`)) == ["Blobfish"]
   expect numbers_in(tab, "#stage .figure > circle", "cy") == [-146.0]
   tab.click("Undo")
-  expect tab.name_of(stage()) == "Barreleye on a spring, with 2 eyes"
+  expect tab.name_of(stage_svg()) == "Barreleye on a spring, with 2 eyes"
 }
 
 test "choosing the creature that's already hanging leaves its eyes on" {
@@ -119,7 +119,7 @@ test "an eye that's added in an older tab doesn't replace the toy that another h
   for _ in 0..5 { newer.click("Add an eye") }
   older.click("Add an eye")
   newer.reload()
-  expect newer.name_of(stage()) == "Teapot on a spring, with 6 eyes"
+  expect newer.name_of(stage_svg()) == "Teapot on a spring, with 6 eyes"
 }
 
 table Button | label: Str {
@@ -143,7 +143,7 @@ fn session(seed: Int) -> List<Step> {
 }
 
 fn toy_in(tab: BrowserTab) -> (Text, List<List<F64>>, Text?) {
-  (tab.name_of(stage()), sockets_in(tab, "#stage"), tab.attribute("Sound", "aria-pressed"))
+  (tab.name_of(stage_svg()), sockets_in(tab, "#stage"), tab.attribute("Sound", "aria-pressed"))
 }
 
 test "work that's spread over two tabs comes out as it does in one" {

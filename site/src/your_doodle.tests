@@ -1,6 +1,6 @@
 // The doodle that was last hung can be picked, as a creature can.
 import test_tabs { BrowserTab, css, open_blank_tab, open_tab, wait }
-import ./helpers { Silence, cards_in, chosen_in, draw, hang_after, sockets_in, stage }
+import ./helpers { Silence, cards_in, chosen_in, draw, hang_after, sockets_in, stage_svg }
 import ./rules/sketches { box }
 import ./speaker { Speaker }
 
@@ -46,7 +46,7 @@ test "a doodle that Undo brought back can be picked after a reload, whatever the
   expect path_in(tab, "#pad") == "M -50.0 0.0 L 50.0 30.0"
   tab.click("Close")
   tab.click("Undo")
-  expect tab.name_of(stage()) == "Toast on a spring, with 0 eyes"
+  expect tab.name_of(stage_svg()) == "Toast on a spring, with 0 eyes"
 }
 
 test "Your doodle comes with the first one that's hung, and goes if that's undone" {
@@ -73,7 +73,7 @@ test "Undo goes back through the first doodle's steps, and only the last takes i
   ] {
     expect has_choice(tab)
     tab.click("Undo")
-    expect tab.name_of(stage()) == shown
+    expect tab.name_of(stage_svg()) == shown
   }
 
   expect not has_choice(tab)
@@ -91,7 +91,7 @@ test "a tab that has missed a newer doodle picks that one, and doesn't replace i
   tab.store(:local, "design", elsewhere.stored(:local, "design"), is_heard: false)
 
   tab.click("Your doodle")
-  expect tab.name_of(stage()) == "Your doodle on a spring, with 1 eye"
+  expect tab.name_of(stage_svg()) == "Your doodle on a spring, with 1 eye"
 }
 
 // These were saved when a hung doodle's lines had one thickness at any size. The third eye is on
@@ -105,7 +105,7 @@ test "a doodle that was saved before it could be picked has its eyes and its car
   tab.store(:local, "album", old_album)
   tab.visit("/")
   wait(1s)
-  expect tab.name_of(stage()) == "Toast on a spring, with 0 eyes"
+  expect tab.name_of(stage_svg()) == "Toast on a spring, with 0 eyes"
   expect cards_in(tab) == ["Guilt 76", "Exasperation 87", "Delirium 90"]
 
   tab.click("Your doodle")

@@ -3,8 +3,8 @@ import ../rules/body { stage_size }
 import ../rules/chatter { Bubble }
 import ../rules/perch { lane_count }
 import ../speech
+import ./face_color { hue_of }
 import ./snapshot { Still }
-import ./tank { hue_of }
 
 pub view Bubbles() {
   <div class="bubbles" style.--lanes={lane_count}>

@@ -1,7 +1,7 @@
 // Where the bubbles go, whatever the window's size. speech.tests has what they say, and when.
 import json
 import test_tabs { BoundingBox, BrowserTab, css, wait }
-import ../helpers { Pose, Silence, pose_of, stage }
+import ../helpers { Silence, Swing, stage_svg, swing_of }
 import ../rules/plane { Vector, vector }
 import ../rules/poses { toast_of }
 import ../speaker { Speaker }
@@ -59,10 +59,10 @@ fn held_at(x: F64, y: F64, look: (Int, Int), browser: Str = "tab") -> BrowserTab
   tab = open_on(has_touch: true, browser: browser)
   tab.set_reduced_motion(true)
   tab.click("Toast")
-  pose = pose_of(tab)
-  tab.point_at(stage(), pose.x, pose.y)
+  swing = swing_of(tab)
+  tab.point_at(stage_svg(), swing.x, swing.y)
   tab.pointer_down()
-  tab.point_at(stage(), x, y)
+  tab.point_at(stage_svg(), x, y)
   wait(1s)
   tab.store(:local, "design", json.encode(toast_of(List.filled(6, look))))
   wait(20ms)
@@ -96,7 +96,7 @@ test "in a narrow tank of any shape, a bubble is near its face, and not on it" {
     expect tab.bounding_box(css(".tank")).width < 600.0
     bubble = tab.bounding_boxes(css(".bubble"))[0]
     face = tab.bounding_boxes(css(".tie"))[0]
-    unit = tab.bounding_box(stage()).width / 720.0
+    unit = tab.bounding_box(stage_svg()).width / 720.0
     gap = max(bubble.y - face.y - face.height, face.y - bubble.y - bubble.height)
     expect -40.0 * unit < gap < 70.0 * unit
     expect bubble.x < face.x + face.width / 2.0 < bubble.x + bubble.width
@@ -163,17 +163,17 @@ test "on a laptop, bubbles hide a pupil in no more than 15 of 60 looks at eight 
 }
 
 // Where the figure is, and what the page says, after a drag or a tap from a point of the stage.
-fn after_press(tab: BrowserTab, x: F64, y: F64, is_drag: Bool) -> (Pose, List<Text>) {
-  tab.point_at(stage(), x, y)
+fn after_press(tab: BrowserTab, x: F64, y: F64, is_drag: Bool) -> (Swing, List<Text>) {
+  tab.point_at(stage_svg(), x, y)
   tab.pointer_down()
   if is_drag {
-    tab.point_at(stage(), x, y + 100.0)
+    tab.point_at(stage_svg(), x, y + 100.0)
     wait(1s)
     expect tab.count(css("#stage.dragging")) == 1
   }
 
   tab.pointer_up()
-  (pose_of(tab), tab.texts(css(".eye-count, .hint")))
+  (swing_of(tab), tab.texts(css(".eye-count, .hint")))
 }
 
 test "a tap or a drag that starts on a bubble does what it would without it" {
@@ -185,16 +185,16 @@ test "a tap or a drag that starts on a bubble does what it would without it" {
   tab.resize(width, height)
 
   // This is the point of the stage that's under the middle of the first bubble.
-  (bubble, square) = (tab.bounding_boxes(css(".bubble"))[0], tab.bounding_box(stage()))
+  (bubble, square) = (tab.bounding_boxes(css(".bubble"))[0], tab.bounding_box(stage_svg()))
   x = (bubble.x + bubble.width / 2.0 - square.x) * 720.0 / square.width
   y = (bubble.y + bubble.height / 2.0 - square.y) * 720.0 / square.width
-  (pose, words) = after_press(tab, x, y, is_drag)
+  (swing, words) = after_press(tab, x, y, is_drag)
   tab.close()
 
   bored = held_at(360.0, 410.0, look: (0, 100), browser: "another")
   bored.pointer_up()
   bored.resize(width, height)
   expect bored.count(css(".bubble")) == 0
-  (plain_pose, plain_words) = after_press(bored, x, y, is_drag)
-  expect words == plain_words and (pose.x - plain_pose.x).hypot(pose.y - plain_pose.y) < 1.0
+  (plain_swing, plain_words) = after_press(bored, x, y, is_drag)
+  expect words == plain_words and (swing.x - plain_swing.x).hypot(swing.y - plain_swing.y) < 1.0
 }

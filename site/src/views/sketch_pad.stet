@@ -18,7 +18,7 @@ var crayon = Crayon.yellow
 // The drawings that Clear has wiped off. They're kept here so that they outlast the dialog.
 var cleared = undo.History<Doodle>.new(max_steps: 100)
 
-fn point_of(event: PointerEvent) -> Vector {
+fn point_on_pad(event: PointerEvent) -> Vector {
   scale = F64(2 * half_width) / max(event.width, 1.0)
   vector(event.x, event.y) * scale - vector(F64(half_width), F64(half_height))
 }
@@ -32,13 +32,13 @@ pub view SketchPad(on.hang: Doodle, on.close) {
 
   fn start_stroke(event: PointerEvent) {
     if event.button != 0 or @pen is not none or @doodle.room_left() <= 0 { return }
-    @pen = Pen { pointer_id: event.id, draft: Draft(@crayon, point_of(event)) }
+    @pen = Pen { pointer_id: event.id, draft: Draft(@crayon, point_on_pad(event)) }
   }
 
   fn extend_stroke(event: PointerEvent) {
     room = @doodle.room_left()
     if edit @pen is some(pen) and pen.pointer_id == event.id {
-      pen.draft.extend_to(point_of(event), room)
+      pen.draft.extend_to(point_on_pad(event), room)
     }
   }
 

@@ -1,7 +1,7 @@
 import json
 import random
 import test_tabs { BrowserTab, css, open_tab, wait }
-import ../helpers { Silence, draw, numbers_in, open_pad, put_on_pad, stage, tap_at }
+import ../helpers { Silence, draw, numbers_in, open_pad, put_on_pad, stage_svg, tap_at }
 import ../rules/design { Design }
 import ../rules/doodle { most_points }
 import ../rules/eye { Socket }
@@ -26,7 +26,7 @@ test "a doodle is drawn, hung, given eyes and shaken into the album" {
   expect path.starts_with("M -100.0 -70.0 Q 100.0 -70.0 ")
 
   tab.click("Hang it up")
-  expect tab.name_of(stage()) == "Your doodle on a spring, with 0 eyes"
+  expect tab.name_of(stage_svg()) == "Your doodle on a spring, with 0 eyes"
 
   // There's a fill under each of the crayon's two lines.
   expect tab.count(css(`#stage path[fill="#7fd97a"]`)) == 2
@@ -36,7 +36,7 @@ test "a doodle is drawn, hung, given eyes and shaken into the album" {
   tab.click("Shake")
   wait(2s)
   tab.reload()
-  expect tab.name_of(stage()) == "Your doodle on a spring, with 2 eyes"
+  expect tab.name_of(stage_svg()) == "Your doodle on a spring, with 2 eyes"
   expect tab.count(css(`.cards path[fill="#7fd97a"]`)) >= 4
 }
 
@@ -51,7 +51,7 @@ test "Undo takes back a stroke or a Clear, and closing the pad keeps the drawing
   tab.press("ctrl+z")
 
   tab.press("escape")
-  expect tab.name_of(stage()) == "Barreleye on a spring, with 2 eyes"
+  expect tab.name_of(stage_svg()) == "Barreleye on a spring, with 2 eyes"
   tab.click("Draw your own")
   expect stroke_count(tab) == 1
 }
@@ -130,7 +130,7 @@ test "thirty eyes follow the largest doodle, and the other figures keep theirs" 
   draw(tab, [(270, 205)])
   tab.click("Hang it up")
   tab.reload()
-  expect tab.name_of(stage()) == "Your doodle on a spring, with 30 eyes"
+  expect tab.name_of(stage_svg()) == "Your doodle on a spring, with 30 eyes"
   for creature in Creature.all {
     tab.click(creature.title)
     expect tab.count(css("#stage .eye")) == 30

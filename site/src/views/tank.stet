@@ -9,11 +9,12 @@ import ../rules/sighting { sightings_of }
 import ../rules/sticking { Refusal }
 import ../stage
 import ../workshop
+import ./face_color { hue_of }
 import ./picture { Drawing, Eyes }
 import ./spring { Spring }
 
 // The event gives pixels on the screen, and the stage may be drawn at any size.
-pub fn point_of(event: PointerEvent) -> Vector {
+fn point_on_stage(event: PointerEvent) -> Vector {
   vector(event.x, event.y) * (stage_size / max(event.width, 1.0))
 }
 
@@ -31,10 +32,10 @@ pub view Scene() {
     viewBox="0 0 {stage_size} {stage_size}"
     role="img"
     aria-label="{stage.figure.title()} on a spring, with {@eye_count.with_noun("eye", "eyes")}"
-    on.pointerdown={if event.button == 0 { stage.press_at(event.id, point_of(event)) }}
+    on.pointerdown={if event.button == 0 { stage.press_at(event.id, point_on_stage(event)) }}
     on.pointermove={
-      stage.move_to(event.id, point_of(event))
-      @mouse = if event.touch { none } else { point_of(event) }
+      stage.move_to(event.id, point_on_stage(event))
+      @mouse = if event.touch { none } else { point_on_stage(event) }
     }
     on.pointerup={if stage.let_go(event.id) is some(spot) { workshop.tap(spot) }}
     on.pointercancel={_ = stage.let_go(event.id)}
@@ -55,9 +56,6 @@ pub view Scene() {
     </g>
   </svg>
 }
-
-// Steps of this many degrees keep the hues of up to fifteen faces apart.
-pub fn hue_of(face_number: Int) -> Int { (190 + face_number * 137) % 360 }
 
 // Shows that a face's eyes go together. It lies under all the eyes, so it can't hide a pupil.
 view Tie(face: Face, number: Int) {
