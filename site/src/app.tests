@@ -1,6 +1,6 @@
-import test_tabs { css, open_tab, wait }
+import test_tabs { becomes_true, css, open_tab, wait }
 import ./helpers {
-  Silence, distance_from_home, numbers_in, open_still, pupils_in, stage_svg, swing_of,
+  Silence, album_of, distance_from_home, numbers_in, open_still, pupils_in, stage_svg, swing_of,
 }
 import ./speaker { Speaker }
 
@@ -11,6 +11,23 @@ test "the page opens on a barreleye, whose two pupils settle at the bottom" {
   expect tab.name_of(stage_svg()) == "Barreleye on a spring, with 2 eyes"
   pupils = pupils_in(tab, "#stage")
   expect pupils.size == 2 and pupils.all(((x, y)) => x.abs() < 0.04 and y > 0.47)
+}
+
+test "README.md's example leads from a first visit to a saved picture" {
+  tab = open_still()
+  expect tab.texts(css(".mood strong")) == ["Boredom"] and album_of(tab).keys() == ["Boredom"]
+  tab.click("Toast")
+  expect tab.name_of(stage_svg()) == "Toast on a spring, with 0 eyes"
+  for _ in 0..2 { tab.click("Add an eye") }
+  tab.click("Shake")
+  wait(3s)
+  expect album_of(tab).size > 1
+
+  tab.click(css(".cards .boredom"))
+  tab.click("Save picture")
+  expect becomes_true(10s, () => tab.downloads().size == 1)
+  file = tab.downloads()[0]
+  expect file.name == "boredom.png" and file.body.be32(16) == 1000 and file.body.be32(20) == 1200
 }
 
 test "the figure follows a drag, with the spring on its hook, and bounces back when let go" {
