@@ -134,6 +134,8 @@ proof fn near_pose_looks_the_part(expression: Expression, side: Side, eye: Eye) 
 // No face has a claim to two names, so the order of the table never decides one.
 pub proof fn poses_are_distinct(eyes: [Eye], one: Expression, other: Expression) {
   claim if strikes_pose(one, eyes, 25) and strikes_pose(other, eyes, 25) { one == other }
+
+  cases one
 }
 
 // Nothing that's near enough goes unnamed, or gets another's name.
