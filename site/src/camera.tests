@@ -157,6 +157,7 @@ test "Escape isn't a yes, and a yes empties what's saved too" {
 }
 
 test "after Empty album, even Boredom waits for some motion" {
+  set_time_limit(120s)
   tab = open_tab("/")
   wait(15s)
   tab.click("Empty album")

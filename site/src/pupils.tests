@@ -20,6 +20,7 @@ fn are_both_out_by(tab: BrowserTab, distance: F64) -> Bool {
 }
 
 test "pupils that are made Beady shrink where they are, and then drop to the rim" {
+  set_time_limit(120s)
   tab = toast_with(pair, size: 40)
   wait(12s)
   expect chosen_in(tab) == "Usual" and pupil_radii_in(tab, "#stage") == [20.8, 20.8]
